@@ -1,0 +1,24 @@
+# Notes
+
+## Open questions about the spec
+- **What is a rework step?** Decided: a move on a loop after which a ticket can't get off that loop
+  without visiting the stage it just left, or one listed above that in the stages file.
+- **What does removing one mean?** Decided: the move is never made, and the other moves out of its
+  stage keep their proportions. That can send more tickets to a bad ending, so the new chances are
+  printed beside the saving.
+- **What about a stage that only unfinished tickets reached, and none left?** It can't be an ending,
+  and the chances have to total one. Decided: it's a trap of one stage.
+- **What about a ticket that is reopened after an ending?** An ending is never left. Decided: the
+  input is refused, rather than cut short or split in two.
+- **Which removal saves most when there's a trap, and so no finite cost?** Decided: removals are
+  compared by what is spent outside traps, and one that would trap more tickets is never advised.
+
+## Rules that must always hold
+1. From every stage, the chances of all endings and traps total exactly one.
+2. A loop with no way out is named as a trap. Neither it nor a stage that can lead to it is ever
+   given a finite cost.
+3. An unfinished history is never treated as an ending.
+4. Every move in my histories is counted once, and no move is made up.
+5. The chances, visits and costs are exact for those counts.
+6. The rework step that I'm told to remove saves at least as much as any other, and removing it
+   traps no more tickets.
