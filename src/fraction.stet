@@ -1,0 +1,58 @@
+// Exact fractions of any size, and how they're written.
+import big { Integer }
+
+// A fraction isn't kept in lowest terms, so use `compare` and not `==`.
+pub type Fraction { pub readonly numerator: Integer, pub readonly denominator: Integer }
+  claim @denominator.value() > 0
+
+pub fn Fraction.new(numerator: Integer, denominator: Integer) -> Fraction {
+  require denominator.sign() > 0
+  claim result.numerator == numerator and result.denominator == denominator
+
+  Fraction { numerator, denominator }
+}
+
+pub fn Fraction.of(numerator: Int, denominator: Int) -> Fraction {
+  Fraction(Integer.from_int(numerator), Integer.from_int(denominator))
+}
+
+pub fn Fraction.sign(self) -> Int { @numerator.sign() }
+
+// Returns -1, 0 or 1, as this fraction is less than, equal to or greater than `other`.
+pub fn Fraction.compare(self, other: Fraction) -> Int {
+  @numerator.mul(other.denominator).compare(other.numerator.mul(@denominator))
+}
+
+// Writes the fraction in lowest terms, as in "3/4", or "2" if it's whole.
+pub fn Fraction.exact(self) -> Text {
+  common = @numerator.magnitude.gcd(@denominator.magnitude).to_integer()
+  numerator = divide_exactly(@numerator, common)
+  denominator = divide_exactly(@denominator, common)
+  if denominator.to_int() == 1 { "{numerator}" } else { "{numerator}/{denominator}" }
+}
+
+// Rounds to two places. Only zero is written as 0.00.
+pub fn Fraction.rounded(self) -> Text {
+  hundredths = @numerator.abs().mul_int(100).div_rounded(@denominator, :half_up)
+    else panic("a denominator isn't zero")
+  if hundredths.is_zero() and @sign() != 0 {
+    return if @sign() > 0 { "<0.01" } else { ">-0.01" }
+  }
+
+  digits = hundredths.decimal().pad_start(3, '0')
+  sign = if @sign() < 0 { "-" } else { "" }
+  "{sign}{digits[..digits.size - 2]}.{digits[digits.size - 2..]}"
+}
+
+// Writes a chance as a percentage. Only a certainty is written as 100.00%.
+pub fn Fraction.percent(self) -> Text {
+  rounded = Fraction(@numerator.mul_int(100), @denominator).rounded()
+  if rounded == "100.00" and @numerator != @denominator { ">99.99%" } else { "{rounded}%" }
+}
+
+// Divides by a number that's known to be a factor.
+pub fn divide_exactly(multiple: Integer, factor: Integer) -> Integer {
+  division = multiple.div_rem_truncated(factor) else panic("a factor isn't zero")
+  if not division.remainder.is_zero() { panic("a factor leaves no remainder") }
+  division.quotient
+}
