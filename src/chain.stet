@@ -1,0 +1,84 @@
+// The Markov chain that a set of histories describes. The chance of a move is its count, out of all
+// the moves that left the same stage.
+import ./histories { History }
+import ./process { Process }
+
+// `counts[from][to]` is how often that move was seen, and `starts[stage]` is how many tickets began
+// there.
+pub type Chain {
+  pub readonly process: Process,
+  pub readonly counts: List<List<Size>>,
+  pub readonly starts: List<Size>,
+}
+  claim is_square(@counts, @process.stages.size) and @starts.size == @process.stages.size
+
+spec fn is_square(rows: [List<Size>], size: Int) -> Bool {
+  rows.size == size and every row in rows { row.size == size }
+}
+
+spec fn times_moved(history: [Size], from: Int, to: Int) -> Int {
+  if history.size < 2 { return 0 }
+  is_last_move = history[history.size - 2] == from and history[history.size - 1] == to
+  times_moved(history[..history.size - 1], from, to) + if is_last_move { 1 } else { 0 }
+}
+
+// Where an unfinished history stops says nothing about what comes next, so it adds no move.
+pub fn Chain.observe(process: Process, histories: [History]) -> Chain {
+  claim result.process == process
+  claim every from in 0..process.stages.size {
+    every to in 0..process.stages.size {
+      result.counts[from][to] == histories.sum(history => times_moved(history, from, to))
+    }
+  }
+
+  claim every stage in 0..process.stages.size {
+    result.starts[stage] == histories.count(history => history[0] == stage)
+  }
+
+  size = process.stages.size
+  var starts = List<Size>.filled(size, 0)
+  var counts = List.filled(size, starts)
+  for done, history in histories {
+    invariant is_square(counts, size)
+    invariant every from in 0..size {
+      every to in 0..size {
+        counts[from][to] == histories[..done].sum(each => times_moved(each, from, to))
+      }
+    }
+
+    starts[history[0]] += 1
+    count_moves(edit counts, history)
+  }
+
+  Chain { process, counts, starts }
+}
+
+fn count_moves(edit counts: List<List<Size>>, history: History) {
+  proved require is_square(counts, counts.size)
+  claim is_square(counts, old counts.size)
+  claim every from in 0..counts.size {
+    every to in 0..counts.size {
+      counts[from][to] == (old counts)[from][to] + times_moved(history, from, to)
+    }
+  }
+
+  for step in 1..history.size {
+    invariant is_square(counts, old counts.size)
+    invariant every from in 0..counts.size {
+      every to in 0..counts.size {
+        counts[from][to] == (old counts)[from][to] + times_moved(history[..step], from, to)
+      }
+    }
+
+    counts[history[step - 1]][history[step]] += 1
+  }
+}
+
+pub fn Chain.size(self) -> Size { @process.stages.size }
+
+pub fn Chain.name(self, stage: Size) -> Str { @process.stages[stage].name }
+
+pub fn Chain.is_ending(self, stage: Size) -> Bool { @process.stages[stage].kind is :ending }
+
+// Returns how many moves were seen to leave the stage, including those that came straight back.
+pub fn Chain.departures(self, stage: Size) -> Int { @counts[stage].sum() }

@@ -1,0 +1,27 @@
+// Short ways for tests to describe a process.
+import ./chain { Chain }
+import ./histories
+import ./process
+
+// Each stage is one letter. Work stages a to e cost 1 to 5, and the endings Y and Z cost 0 and 10.
+const stages = """
+  stage,kind,cost
+  a,work,1
+  b,work,2
+  c,work,3
+  d,work,4
+  e,work,5
+  Y,ending,0
+  Z,ending,10
+  """
+
+// Each word is a ticket's history, as in "abaY abZ ab".
+pub fn chain_of(words: Str) -> Chain {
+  var rows = "ticket,stage\n"
+  for ticket, word in words.words().list() {
+    for letter in word.chars { rows.add("{ticket},{letter}\n") }
+  }
+
+  records = histories.read(rows, process.read(stages))
+  Chain.observe(records.process, records.histories)
+}
