@@ -9,6 +9,11 @@ pub type History = List<Size> where it.size > 0
 // `unvisited` has their names.
 pub data Records { process: Process, histories: List<History>, unvisited: List<Text> }
 
+// Returns how many tickets haven't reached an ending.
+pub fn Records.unfinished(self) -> Int {
+  @histories.count(history => @process.stages[history[history.size - 1]].kind is :work)
+}
+
 // Reads a histories file, which has the columns ticket and stage, and a row for each visit.
 pub fn read(contents: [u8], listed: Process) -> Records {
   var positions = Map<Text, Size>()
