@@ -1,5 +1,6 @@
 // The Markov chain that a set of histories describes. The chance of a move is its count, out of all
 // the moves that left the same stage.
+import graph
 import ./histories { History }
 import ./process { Process }
 
@@ -82,3 +83,19 @@ pub fn Chain.is_ending(self, stage: Size) -> Bool { @process.stages[stage].kind 
 
 // Returns how many moves were seen to leave the stage, including those that came straight back.
 pub fn Chain.departures(self, stage: Size) -> Int { @counts[stage].sum() }
+
+// Returns the moves that were seen at least once.
+pub fn Chain.graph(self) -> graph.Graph {
+  graph.Graph.of(@counts, (edit edges, counts) => {
+    for to, count in counts {
+      if count > 0 { edges.add(to) }
+    }
+  })
+}
+
+// Returns, for each stage, the first stage that it can both reach and be reached from. So stages
+// get the same answer if they're on a loop together.
+pub fn Chain.loops(self) -> List<Size> {
+  labels = @graph().strongly_connected_components().labels
+  labels.map(label => labels.find(label) else panic("a list has its own items"))
+}

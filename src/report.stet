@@ -5,12 +5,14 @@ import unicode
 import ./chain { Chain }
 import ./fraction { Fraction }
 import ./histories { Records }
+import ./outcomes { Outcomes }
 
 type Row = List<Text>
 
 pub fn write(records: Records) -> Text {
   chain = Chain.observe(records.process, records.histories)
-  sections = [describe_tickets(records), describe_moves(chain)]
+  outcomes = Outcomes.find(chain)
+  sections = [describe_tickets(records), describe_moves(chain), describe_traps(chain, outcomes)]
   sections.filter(text => not text.is_empty()).join("\n")
 }
 
@@ -37,6 +39,23 @@ fn describe_moves(chain: Chain) -> Text {
   }
 
   section("Observed moves", rows)
+}
+
+fn describe_traps(chain: Chain, outcomes: Outcomes) -> Text {
+  var text = ""
+  for at, outcome in outcomes.all {
+    :trap(first) = outcome else continue
+    reason = if chain.departures(first) == 0 {
+      "unfinished histories stop here, and no ticket was seen to leave"
+    } else {
+      members = outcomes.members(at).map(stage => "{chain.name(stage)}")
+      "a loop with no way out, made of {members.join(", ")}"
+    }
+
+    text += line("Trap at {chain.name(first)}: {reason}")
+  }
+
+  text
 }
 
 fn move_name(chain: Chain, from: Size, to: Size) -> Text {

@@ -1,6 +1,6 @@
 // Short ways for tests to describe a process.
 import ./chain { Chain }
-import ./histories
+import ./histories { Records }
 import ./process
 
 // Each stage is one letter. Work stages a to e cost 1 to 5, and the endings Y and Z cost 0 and 10.
@@ -16,12 +16,16 @@ const stages = """
   """
 
 // Each word is a ticket's history, as in "abaY abZ ab".
-pub fn chain_of(words: Str) -> Chain {
+pub fn records_of(words: Str) -> Records {
   var rows = "ticket,stage\n"
   for ticket, word in words.words().list() {
     for letter in word.chars { rows.add("{ticket},{letter}\n") }
   }
 
-  records = histories.read(rows, process.read(stages))
+  histories.read(rows, process.read(stages))
+}
+
+pub fn chain_of(words: Str) -> Chain {
+  records = records_of(words)
   Chain.observe(records.process, records.histories)
 }
