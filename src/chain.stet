@@ -13,7 +13,7 @@ pub type Chain {
 }
   claim is_square(@counts, @process.stages.size) and @starts.size == @process.stages.size
 
-spec fn is_square(rows: [List<Size>], size: Int) -> Bool {
+pub spec fn is_square(rows: [List<Size>], size: Int) -> Bool {
   rows.size == size and every row in rows { row.size == size }
 }
 

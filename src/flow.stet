@@ -1,0 +1,79 @@
+// The balance equations of an absorbing chain, and the check that an answer meets them.
+part flow_lemmas
+
+import big { Integer }
+import ./chain { is_square }
+
+// `moves[from][to]` is a count, and tickets stop at a stage whose row is all zeros. `starts` is how
+// many tickets begin at each stage.
+//
+// A stage's *rate* is how often those tickets make each one of the moves that were counted out of
+// it, or how often they stop there if there are none. Each of `rates` is to be divided by `scale`.
+pub data Flow { starts: List<Size>, rates: List<Integer>, scale: Integer }
+
+pub spec fn Flow.fits(self, moves: [List<Size>]) -> Bool {
+  is_square(moves, moves.size) and @rates.size == moves.size and @starts.size == moves.size
+}
+
+spec fn counted(moves: [List<Size>], from: Int, to: Int) -> Int {
+  if 0 <= from < moves.size and 0 <= to < moves[from].size { moves[from][to] } else { 0 }
+}
+
+spec fn leaving(moves: [List<Size>], from: Int) -> Int {
+  if 0 <= from < moves.size { moves[from].sum() } else { 0 }
+}
+
+spec fn Flow.rate(self, stage: Int) -> Int {
+  if 0 <= stage < @rates.size { @rates[stage].value() } else { 0 }
+}
+
+spec fn Flow.starting(self, stage: Int) -> Int {
+  if 0 <= stage < @starts.size { @scale.value() * @starts[stage] } else { 0 }
+}
+
+pub spec fn Flow.visits(self, moves: [List<Size>], stage: Int) -> Int {
+  @rate(stage) * max(leaving(moves, stage), 1)
+}
+
+spec fn Flow.along(self, moves: [List<Size>], from: Int, to: Int) -> Int {
+  @rate(from) * counted(moves, from, to)
+}
+
+spec fn Flow.arrivals(self, moves: [List<Size>], stage: Int) -> Int {
+  @starting(stage) + range_list(0, moves.size).sum(from => @along(moves, from, stage))
+}
+
+// Each stage is visited exactly as often as tickets start there or move there.
+pub spec fn Flow.balances(self, moves: [List<Size>]) -> Bool {
+  @fits(moves) and @scale.value() > 0 and every stage in 0..moves.size {
+    @rate(stage) >= 0 and @visits(moves, stage) == @arrivals(moves, stage)
+  }
+}
+
+pub fn Flow.is_balanced(self, moves: [List<Size>]) -> Bool {
+  proved require @fits(moves)
+  claim result == @balances(moves)
+
+  if @scale.sign() <= 0 { return false }
+  for stage, rate in @rates {
+    visits = rate.mul_int(max(moves[stage].sum(), 1))
+    if rate.sign() < 0 or visits.compare(@count_arrivals(moves, stage)) != 0 { return false }
+  }
+
+  true
+}
+
+fn Flow.count_arrivals(self, moves: [List<Size>], stage: Size) -> Integer {
+  proved require @fits(moves) and stage < moves.size
+  claim result.value() == @arrivals(moves, stage)
+
+  var total = @scale.mul_int(@starts[stage])
+  for from, row in moves {
+    invariant total.value()
+      == @starting(stage) + range_list(0, from).sum(earlier => @along(moves, earlier, stage))
+
+    if row[stage] > 0 { total = total.add(@rates[from].mul_int(row[stage])) }
+  }
+
+  total
+}

@@ -1,0 +1,104 @@
+// What follows from the balance equations alone, however their solution was found.
+part of flow
+
+// No move leads out of the group, which has a flag for each stage.
+pub spec fn is_closed(moves: [List<Size>], group: [Bool]) -> Bool {
+  is_square(moves, group.size) and every from in 0..group.size {
+    every to in 0..group.size {
+      if group[from] and moves[from][to] > 0 { group[to] }
+    }
+  }
+}
+
+spec fn only(group: [Bool], stage: Int, amount: Int) -> Int {
+  if group.get(stage) == true { amount } else { 0 }
+}
+
+pub spec fn Flow.stopping(self, moves: [List<Size>], stage: Int) -> Int {
+  if leaving(moves, stage) == 0 { @rate(stage) } else { 0 }
+}
+
+spec fn Flow.sent_into(self, moves: [List<Size>], from: Int, group: [Bool]) -> Int {
+  range_list(0, moves.size).sum(to => only(group, to, @along(moves, from, to)))
+}
+
+// The tickets that join a group at this stage, or by a move from this stage.
+spec fn Flow.joining(self, moves: [List<Size>], stage: Int, group: [Bool]) -> Int {
+  if group.get(stage) == true { @starting(stage) } else { @sent_into(moves, stage, group) }
+}
+
+proof fn sum_by_index(counts: [Size]) {
+  claim range_list(0, counts.size).sum(at => counts[at]) == counts.sum()
+}
+
+proof fn sums_cancel(
+  items: [Int],
+  a: fn(Int) -> Int,
+  b: fn(Int) -> Int,
+  c: fn(Int) -> Int,
+  d: fn(Int) -> Int,
+) {
+  require every item in items { a(item) + b(item) == c(item) + d(item) }
+  claim items.sum(a) + items.sum(b) == items.sum(c) + items.sum(d)
+}
+
+proof fn member_sends_all(flow: Flow, moves: [List<Size>], group: [Bool], from: Int) {
+  require flow.fits(moves), is_closed(moves, group), 0 <= from < moves.size, group[from]
+  claim flow.sent_into(moves, from, group) == flow.visits(moves, from) - flow.stopping(moves, from)
+
+  sum_by_index(moves[from])
+  sum_scaled(
+    range_list(0, moves.size),
+    flow.rate(from),
+    to => moves[from][to],
+    to => only(group, to, flow.along(moves, from, to)),
+  )
+}
+
+// As many tickets stop in a closed group as join it.
+proof fn closed_group_keeps_all(flow: Flow, moves: [List<Size>], group: [Bool]) {
+  require flow.balances(moves), is_closed(moves, group)
+  claim range_list(0, moves.size).sum(stage => only(group, stage, flow.stopping(moves, stage)))
+    == range_list(0, moves.size).sum(stage => flow.joining(moves, stage, group))
+
+  stages = range_list(0, moves.size)
+  sum_by_rows_or_columns(
+    stages,
+    stages,
+    (from, to) => only(group, to, flow.along(moves, from, to)),
+    from => flow.sent_into(moves, from, group),
+    to => only(group, to, flow.visits(moves, to) - flow.starting(to)),
+  )
+  prove every from in 0..moves.size {
+    if group[from] {
+      flow.sent_into(moves, from, group) == flow.visits(moves, from) - flow.stopping(moves, from)
+    }
+  } by {
+    if group[from] { member_sends_all(flow, moves, group, from) }
+  }
+
+  sums_cancel(
+    stages,
+    stage => only(group, stage, flow.stopping(moves, stage)),
+    from => flow.sent_into(moves, from, group),
+    stage => flow.joining(moves, stage, group),
+    to => only(group, to, flow.visits(moves, to) - flow.starting(to)),
+  )
+}
+
+// Every ticket stops somewhere, once.
+pub proof fn all_tickets_stop(flow: Flow, moves: [List<Size>]) {
+  require flow.balances(moves)
+  claim range_list(0, moves.size).sum(stage => flow.stopping(moves, stage))
+    == flow.scale.value() * flow.starts.sum()
+
+  everything = range_list(0, moves.size).map(_ => true)
+  closed_group_keeps_all(flow, moves, everything)
+  sum_by_index(flow.starts)
+  sum_scaled(
+    range_list(0, moves.size),
+    flow.scale.value(),
+    stage => flow.starts[stage],
+    stage => flow.joining(moves, stage, everything),
+  )
+}
