@@ -3,16 +3,30 @@
 import printf
 import unicode
 import ./chain { Chain }
+import ./forecast { Forecast, Solution }
 import ./fraction { Fraction }
 import ./histories { Records }
 import ./outcomes { Outcomes }
 
 type Row = List<Text>
 
+const not_finite = "not finite"
+
 pub fn write(records: Records) -> Text {
   chain = Chain.observe(records.process, records.histories)
-  outcomes = Outcomes.find(chain)
-  sections = [describe_tickets(records), describe_moves(chain), describe_traps(chain, outcomes)]
+  solution = forecast.solve(chain)
+  var sections: List<Text> = [
+    describe_tickets(records),
+    describe_moves(chain),
+    describe_traps(chain, solution.outcomes),
+  ]
+  for stage in 0..chain.size() {
+    if chain.is_ending(stage) { continue }
+    rows = forecast_rows(solution, solution.from_stage(stage))
+    sections.push(section("From {chain.name(stage)}", rows))
+  }
+
+  sections.push(section("For a new ticket", forecast_rows(solution, solution.for_new_ticket())))
   sections.filter(text => not text.is_empty()).join("\n")
 }
 
@@ -57,6 +71,55 @@ fn describe_traps(chain: Chain, outcomes: Outcomes) -> Text {
 
   text
 }
+
+fn forecast_rows(solution: Solution, expected: Forecast) -> List<Row> {
+  chance_rows(solution, expected) + visit_rows(solution, expected) + cost_rows(expected)
+}
+
+fn chance_rows(solution: Solution, expected: Forecast) -> List<Row> {
+  var endings = List<Row>(), traps = List<Row>()
+  for at, outcome in solution.outcomes.all {
+    chance = expected.chances[at]
+    match outcome {
+      :ending(stage) => endings.push(chance_row("ends in {solution.chain.name(stage)}", chance))
+      :trap(first) => traps.push(chance_row("trapped at {solution.chain.name(first)}", chance))
+    }
+  }
+
+  endings + traps
+}
+
+// Leaves out the stages that can't be reached, and the endings, whose visits equal their chances.
+fn visit_rows(solution: Solution, expected: Forecast) -> List<Row> {
+  var rows = List<Row>()
+  for stage, visits in expected.visits {
+    label = "visits to {solution.chain.name(stage)}"
+    if solution.outcomes.of_stage[stage] is some(at) {
+      is_reached = expected.chances[at].sign() > 0
+      if solution.outcomes.is_trapped(stage) and is_reached { rows.push([label, not_finite]) }
+    } else if visits.sign() > 0 {
+      rows.push(amount_row(label, visits))
+    }
+  }
+
+  rows
+}
+
+fn cost_rows(expected: Forecast) -> List<Row> {
+  if expected.cost() is some(cost) { return [amount_row("expected cost", cost)] }
+
+  // A ticket that starts in a trap spends nothing outside it, and a 0 there would mislead.
+  var rows: List<Row> = [["expected cost", not_finite]]
+  if expected.spent_outside_traps.sign() > 0 {
+    rows.push(amount_row("spent outside traps", expected.spent_outside_traps))
+  }
+
+  rows
+}
+
+fn chance_row(label: Str, chance: Fraction) -> Row { [label, chance.percent(), chance.exact()] }
+
+fn amount_row(label: Str, amount: Fraction) -> Row { [label, amount.rounded(), amount.exact()] }
 
 fn move_name(chain: Chain, from: Size, to: Size) -> Text {
   "{chain.name(from)} -> {chain.name(to)}"

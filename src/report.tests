@@ -24,3 +24,35 @@ test "a stage's name can't control the terminal" {
   records.process.stages[0].name = "\u{1b}[2J"
   expect not write(records).contains("\u{1b}")
 }
+
+test "a trap has a chance of its own, and no finite visits or cost" {
+  expect report("abY acdc").contains("""
+    From a
+      ends in Y                50.00%  1/2
+      ends in Z                 0.00%  0
+      trapped at c             50.00%  1/2
+      visits to a                1.00  1
+      visits to b                0.50  1/2
+      visits to c          not finite
+      visits to d          not finite
+      expected cost        not finite
+      spent outside traps        2.00  2
+
+    From b
+      ends in Y      100.00%  1
+      ends in Z        0.00%  0
+      trapped at c     0.00%  0
+      visits to b       1.00  1
+      expected cost     2.00  2
+
+    From c
+      ends in Y           0.00%  0
+      ends in Z           0.00%  0
+      trapped at c      100.00%  1
+      visits to c    not finite
+      visits to d    not finite
+      expected cost  not finite
+
+    From d
+    """)
+}

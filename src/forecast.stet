@@ -1,0 +1,121 @@
+// Solves a chain for the chance of each outcome, the expected visits and the expected cost.
+import big { Integer }
+import ./chain { Chain, is_square }
+import ./flow { Flow }
+import ./fraction { Fraction }
+import ./matrix
+import ./outcomes { Outcomes }
+
+// `moves` is the chain's counts without the moves inside traps, so tickets stop at every outcome.
+pub type Solution {
+  pub readonly chain: Chain,
+  pub readonly outcomes: Outcomes,
+  moves: List<List<Size>>,
+  inverse: matrix.Inverse,
+}
+  claim @outcomes.agree_with(@chain) and is_square(@moves, @chain.size())
+  claim every stage in 0..@chain.size() {
+    is_cut_at_outcome(@chain, @outcomes, stage, @moves[stage])
+  }
+
+spec fn is_cut_at_outcome(chain: Chain, outcomes: Outcomes, stage: Size, row: [Size]) -> Bool {
+  if outcomes.is_passing(stage) {
+    row == chain.counts[stage] and row.sum() > 0
+  } else {
+    row.sum() == 0
+  }
+}
+
+// What one ticket can expect. It's followed until it first reaches an ending or a trap.
+pub data Forecast {
+  flow: Flow,               // the checked answer that the rest comes from
+  chances: List<Fraction>,  // for each outcome
+  visits: List<Fraction>,   // for each stage, including the visit that the ticket starts with
+  trap_chance: Fraction,
+  spent_outside_traps: Fraction,
+}
+
+// Returns none if the ticket may be trapped, even at stages that cost nothing.
+pub fn Forecast.cost(self) -> Fraction? {
+  if @trap_chance.sign() > 0 { none } else { @spent_outside_traps }
+}
+
+pub fn solve(chain: Chain) -> Solution {
+  claim result.chain == chain
+
+  outcomes = Outcomes.find(chain)
+  var moves = List<List<Size>>()
+  for stage, counts in chain.counts {
+    if outcomes.is_passing(stage) {
+      if counts.sum() == 0 { panic("a work stage with no move out is a trap") }
+      moves.push(counts)
+    } else {
+      moves.push(List.filled(counts.size, 0))
+    }
+  }
+
+  inverse = matrix.invert(List.filled_by(moves.size, stage => coefficients(stage, moves[stage])))
+  Solution { chain, outcomes, moves, inverse }
+}
+
+// Returns what a stage's rate adds to each balance equation, as visits minus arrivals.
+fn coefficients(stage: Int, moves: [Size]) -> List<Integer> {
+  var row = moves.map(count => Integer.from_int(-count))
+  row[stage] = row[stage].add_int(max(moves.sum(), 1))
+  row
+}
+
+pub fn Solution.from_stage(self, stage: Size) -> Forecast {
+  var starts = List<Size>.filled(@chain.size(), 0)
+  starts[stage] = 1
+  @forecast(starts)
+}
+
+// A new ticket starts where past tickets did, in the same proportions.
+pub fn Solution.for_new_ticket(self) -> Forecast { @forecast(@chain.starts) }
+
+// Returns the forecast for a ticket that's drawn from `starts`, which has a count for each stage.
+pub fn Solution.forecast(self, starts: [Size]) -> Forecast {
+  require starts.size == @chain.size(), starts.sum() > 0
+
+  flow = @checked_flow(starts)
+  whole = flow.scale.mul_int(starts.sum())
+  var chances = List.filled(@outcomes.all.size, Integer.from_int(0))
+  var visits = List<Fraction>(), trapped = Integer.from_int(0), spent = Integer.from_int(0)
+  for stage, rate in flow.rates {
+    times = rate.mul_int(max(@moves[stage].sum(), 1))
+    visits.push(Fraction(times, whole))
+    if @outcomes.of_stage[stage] is some(at) { chances[at] = chances[at].add(times) }
+    if @outcomes.is_trapped(stage) {
+      trapped = trapped.add(times)
+    } else {
+      spent = spent.add(times.mul(@chain.process.stages[stage].cost))
+    }
+  }
+
+  Forecast {
+    flow,
+    chances: chances.map(chance => Fraction(chance, whole)),
+    visits,
+    trap_chance: Fraction(trapped, whole),
+    spent_outside_traps: Fraction(spent, whole.mul(@chain.process.cost_scale)),
+  }
+}
+
+// Nothing is proved about the inverse, so each answer that comes from it is checked.
+fn Solution.checked_flow(self, starts: [Size]) -> Flow {
+  require starts.size == @chain.size()
+  claim result.starts == starts and result.balances(@moves)
+
+  var rates = List.filled(starts.size, Integer.from_int(0))
+  for start, count in starts {
+    if count == 0 { continue }
+    for stage in 0..rates.size {
+      rates[stage] = rates[stage].add(@inverse.rows[start][stage].mul_int(count))
+    }
+  }
+
+  flow = Flow { starts, rates, scale: @inverse.determinant }
+  if not flow.is_balanced(@moves) { panic("the inverse solves the balance equations") }
+  flow
+}
