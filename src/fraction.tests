@@ -27,3 +27,14 @@ test "fractions compare by value" {
   expect Fraction.of(2, 3).compare(Fraction.of(3, 5)) == 1
   expect Fraction.of(-2, 3).compare(Fraction.of(-3, 5)) == -1
 }
+
+test "arithmetic agrees with small whole numbers" (a: i8, b: u8, c: i8, d: u8) {
+  (p, q, r, s) = (Int(a), Int(b) + 1, Int(c), Int(d) + 1)
+  (left, right) = (Fraction.of(p, q), Fraction.of(r, s))
+  expect left.add(right).exact() == Fraction.of(p * s + r * q, q * s).exact()
+  expect left.sub(right).exact() == Fraction.of(p * s - r * q, q * s).exact()
+  expect left.mul(right).exact() == Fraction.of(p * r, q * s).exact()
+  if r > 0 {
+    expect left.div(right).exact() == Fraction.of(p * s, q * r).exact()
+  }
+}

@@ -1,0 +1,71 @@
+// Finds the rework steps, and what removing each one would save.
+//
+// A step is removed by taking its move away, while the other moves out of that stage keep their
+// proportions.
+import ./chain { Chain }
+import ./forecast { Forecast, Solution }
+import ./fraction { Fraction }
+
+pub data Step { from: Size, to: Size, removal: Removal }
+
+pub type Removal =
+  | saves(Fraction)  // for a new ticket, outside traps. It's negative if the step pays for itself.
+  | traps_more       // It has no saving, since that would put a finite price on being trapped.
+  | leaves_no_way_out
+
+// Returns the rework steps outside traps, in the order of their stages.
+pub fn find_steps(solution: Solution) -> List<Step> {
+  chain = solution.chain
+  from_stage = List.filled_by(chain.size(), stage => solution.from_stage(stage))
+  new_ticket = solution.for_new_ticket()
+  var steps = List<Step>()
+  for (from, to) in rework_moves(chain) {
+    if solution.outcomes.is_trapped(from) { continue }
+    steps.push(Step { from, to, removal: try_removing(chain, from, to, from_stage, new_ticket) })
+  }
+
+  steps
+}
+
+// A move on a loop is rework if the ticket then can't get off the loop without visiting the stage
+// that it left, or an earlier one. That covers a move back, and also a detour that only leads back.
+fn rework_moves(chain: Chain) -> List<(Size, Size)> {
+  loops = chain.loops()
+  backward = chain.graph().reversed()
+  var moves = List<(Size, Size)>()
+  for from, counts in chain.counts {
+    off_loop =
+      List.filled_by(chain.size(), stage => stage).filter(stage => loops[stage] != loops[from])
+    can_get_off = backward.reached_along(off_loop, (_, stage) => stage > from)
+    for to, count in counts {
+      if count > 0 and not can_get_off[to] { moves.push((from, to)) }
+    }
+  }
+
+  moves
+}
+
+// A removal changes only one row of the chain, so the Sherman-Morrison formula gives its effect
+// without solving the chain again.
+fn try_removing(
+  chain: Chain,
+  from: Size,
+  to: Size,
+  from_stage: [Forecast],
+  new_ticket: Forecast,
+) -> Removal {
+  source = from_stage[from]
+  target = from_stage[to]
+  chance = Fraction.of(chain.counts[from][to], chain.departures(from))
+
+  // This is the new equations' determinant over the old one, so it's zero if they have no solution.
+  shrinkage = Fraction.of(1, 1).sub(chance.mul(source.visits[from].sub(target.visits[from])))
+  if shrinkage.sign() == 0 { return :leaves_no_way_out }
+
+  // If the step leads away from traps, the moves that take its place lead toward them.
+  if target.trap_chance.compare(source.trap_chance) < 0 { return :traps_more }
+
+  visit_cost = Fraction(chain.process.stages[from].cost, chain.process.cost_scale)
+  extra_cost = target.spent_outside_traps.sub(source.spent_outside_traps).add(visit_cost)
+  :saves(new_ticket.visits[from].mul(chance).mul(extra_cost).div(shrinkage))
+}
