@@ -41,3 +41,15 @@ For a new ticket
   visits to repair     1.69  792/469
   visits to review     1.54  720/469
   expected cost       93.36  6255/67
+
+Saving per new ticket, if one rework step is removed
+  repair -> triage   5.31  8190/1541
+  review -> triage   8.71  133600/15343
+  review -> repair  28.79  449400/15611
+
+Best step to remove: review -> repair, saving 28.79 per new ticket
+
+For a new ticket, without review -> repair
+  ends in solved     68.67%  160/233
+  ends in abandoned  31.33%  73/233
+  expected cost       64.57  15045/233

@@ -75,6 +75,12 @@ fn count_moves(edit counts: List<List<Size>>, history: History) {
   }
 }
 
+pub fn Chain.without_move(self, from: Size, to: Size) -> Chain {
+  var changed = self
+  changed.counts[from][to] = 0
+  changed
+}
+
 pub fn Chain.size(self) -> Size { @process.stages.size }
 
 pub fn Chain.name(self, stage: Size) -> Str { @process.stages[stage].name }

@@ -18,9 +18,19 @@ pub fn Fraction.of(numerator: Int, denominator: Int) -> Fraction {
 
 pub fn Fraction.sign(self) -> Int { @numerator.sign() }
 
+pub spec fn Fraction.is_at_most(self, other: Fraction) -> Bool {
+  @numerator.value() * other.denominator.value() <= other.numerator.value() * @denominator.value()
+}
+
 // Returns -1, 0 or 1, as this fraction is less than, equal to or greater than `other`.
 pub fn Fraction.compare(self, other: Fraction) -> Int {
+  claim (result <= 0) == @is_at_most(other) and (result >= 0) == other.is_at_most(self)
+
   @numerator.mul(other.denominator).compare(other.numerator.mul(@denominator))
+}
+
+pub proof fn order_is_transitive(low: Fraction, middle: Fraction, high: Fraction) {
+  claim if low.is_at_most(middle) and middle.is_at_most(high) { low.is_at_most(high) }
 }
 
 pub fn Fraction.add(self, other: Fraction) -> Fraction {

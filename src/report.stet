@@ -7,6 +7,7 @@ import ./forecast { Forecast, Solution }
 import ./fraction { Fraction }
 import ./histories { Records }
 import ./outcomes { Outcomes }
+import ./rework { Step }
 
 type Row = List<Text>
 
@@ -27,6 +28,7 @@ pub fn write(records: Records) -> Text {
   }
 
   sections.push(section("For a new ticket", forecast_rows(solution, solution.for_new_ticket())))
+  sections.extend(describe_rework(solution))
   sections.filter(text => not text.is_empty()).join("\n")
 }
 
@@ -115,6 +117,37 @@ fn cost_rows(expected: Forecast) -> List<Row> {
   }
 
   rows
+}
+
+fn describe_rework(solution: Solution) -> List<Text> {
+  has_traps = solution.outcomes.all.any(outcome => outcome is :trap(_))
+  scope = if has_traps { " outside traps" } else { "" }
+  steps = rework.find_steps(solution)
+  if steps.is_empty() { return [line("There are no rework steps{scope}.")] }
+
+  rows = steps.map(step => step_row(solution.chain, step))
+  savings = section("Saving per new ticket{scope}, if one rework step is removed", rows)
+  advice = rework.advise(solution, steps)
+    else return [savings, line("No rework step can be removed at a saving.")]
+
+  best = move_name(solution.chain, advice.best.step.from, advice.best.step.to)
+  var verdict =
+    line("Best step to remove: {best}, saving {advice.best.saving.rounded()} per new ticket{scope}")
+  for tie in advice.ties {
+    verdict += line("Tied with: {move_name(solution.chain, tie.from, tie.to)}")
+  }
+
+  rows_after = chance_rows(solution, advice.after) + cost_rows(advice.after)
+  [savings, verdict, section("For a new ticket, without {best}", rows_after)]
+}
+
+fn step_row(chain: Chain, step: Step) -> Row {
+  name = move_name(chain, step.from, step.to)
+  match step.removal {
+    :saves(saving) => amount_row(name, saving)
+    :traps_more => [name, "none", "more tickets would be trapped"]
+    :leaves_no_way_out => [name, "none", "tickets would have no way out"]
+  }
 }
 
 fn chance_row(label: Str, chance: Fraction) -> Row { [label, chance.percent(), chance.exact()] }

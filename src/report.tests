@@ -56,3 +56,34 @@ test "a trap has a chance of its own, and no finite visits or cost" {
     From d
     """)
 }
+
+test "the best removal is named, with its ties and what it would change" {
+  expect report("aaaY bbZ aY").ends_with("""
+    Saving per new ticket, if one rework step is removed
+      a -> a  0.67  2/3
+      b -> b  0.67  2/3
+
+    Best step to remove: a -> a, saving 0.67 per new ticket
+    Tied with: b -> b
+
+    For a new ticket, without a -> a
+      ends in Y      66.67%  2/3
+      ends in Z      33.33%  1/3
+      expected cost    5.33  16/3
+
+    """)
+}
+
+test "no removal is advised unless it saves something" {
+  expect report("abY").ends_with("\nThere are no rework steps.\n")
+  expect report("aba").ends_with("\nThere are no rework steps outside traps.\n")
+  expect report("aY abaY abZ")
+    .ends_with("  b -> a  -1.00  -1\n\nNo rework step can be removed at a saving.\n")
+  expect report("abaY abcc").ends_with("""
+    Saving per new ticket outside traps, if one rework step is removed
+      b -> a  none  more tickets would be trapped
+
+    No rework step can be removed at a saving.
+
+    """)
+}

@@ -13,6 +13,65 @@ pub type Removal =
   | traps_more       // It has no saving, since that would put a finite price on being trapped.
   | leaves_no_way_out
 
+// The best step to remove, and what a new ticket could expect without it. `ties` has the other
+// steps that would save as much.
+pub data Advice { best: Choice, after: Forecast, ties: List<Step> }
+
+pub data Choice { step: Step, saving: Fraction }
+
+// Returns none if no removal saves anything.
+pub fn advise(solution: Solution, steps: [Step]) -> Advice? {
+  best = try best_choice(steps)
+
+  // Solving the changed chain from scratch also checks the formula that the saving came from.
+  before = solution.for_new_ticket()
+  changed = forecast.solve(solution.chain.without_move(best.step.from, best.step.to))
+  after = changed.for_new_ticket()
+  if changed.outcomes != solution.outcomes or after.trap_chance.compare(before.trap_chance) > 0 {
+    panic("a removal with a saving traps no more tickets")
+  }
+
+  if before.spent_outside_traps.sub(after.spent_outside_traps).compare(best.saving) != 0 {
+    panic("the formula gives the saving")
+  }
+
+  ties = steps.filter(step => {
+    step != best.step and step.removal is :saves(saving) and saving.compare(best.saving) == 0
+  })
+
+  Advice { best, after, ties }
+}
+
+fn best_choice(steps: [Step]) -> Choice? {
+  claim match result {
+    some(best) => best.saving.sign() > 0
+      and steps.has(best.step)
+      and best.step.removal == :saves(best.saving)
+      and every step in steps { step.saves_at_most(best.saving) }
+    none => every step in steps {
+      if step.removal is :saves(saving) { saving.sign() <= 0 }
+    }
+  }
+
+  var best: Choice? = none
+  for step in steps {
+    :saves(saving) = step.removal else continue
+    is_better = if best is some(leader) {
+      saving.compare(leader.saving) > 0
+    } else {
+      saving.sign() > 0
+    }
+
+    if is_better { best = Choice { step, saving } }
+  }
+
+  best
+}
+
+spec fn Step.saves_at_most(self, limit: Fraction) -> Bool {
+  if @removal is :saves(saving) { saving.is_at_most(limit) } else { true }
+}
+
 // Returns the rework steps outside traps, in the order of their stages.
 pub fn find_steps(solution: Solution) -> List<Step> {
   chain = solution.chain
