@@ -1,7 +1,7 @@
 // Solves a chain for the chance of each outcome, the expected visits and the expected cost.
 import big { Integer }
 import ./chain { Chain, is_square }
-import ./flow { Flow }
+import ./flow { Flow, all_tickets_stop }
 import ./fraction { Fraction }
 import ./matrix
 import ./outcomes { Outcomes }
@@ -77,12 +77,40 @@ pub fn Solution.for_new_ticket(self) -> Forecast { @forecast(@chain.starts) }
 // Returns the forecast for a ticket that's drawn from `starts`, which has a count for each stage.
 pub fn Solution.forecast(self, starts: [Size]) -> Forecast {
   require starts.size == @chain.size(), starts.sum() > 0
+  claim result.flow.starts == starts and result.flow.balances(@moves)
+  claim result.visits.size == @chain.size() and result.chances.size == @outcomes.all.size
+
+  // Every figure is one of the checked visits, or a sum of them, over the same denominator.
+  spec denominator = result.flow.scale.value() * starts.sum()
+  claim every stage, visits in result.visits {
+    visits.is_ratio(result.flow.visits(@moves, stage), denominator)
+  }
+
+  claim every at, chance in result.chances {
+    chance.is_ratio(@reaching(result.flow, at, @chain.size()), denominator)
+  }
+
+  claim result.trap_chance.is_ratio(@trapped(result.flow, @chain.size()), denominator)
+  claim result.spent_outside_traps.is_ratio(
+    @spent(result.flow, @chain.size()),
+    denominator * @chain.process.cost_scale.value(),
+  )
+
+  // The chances of all endings and traps total exactly one.
+  claim result.chances.sum(chance => chance.numerator.value()) == denominator
 
   flow = @checked_flow(starts)
   whole = flow.scale.mul_int(starts.sum())
   var chances = List.filled(@outcomes.all.size, Integer.from_int(0))
   var visits = List<Fraction>(), trapped = Integer.from_int(0), spent = Integer.from_int(0)
   for stage, rate in flow.rates {
+    invariant visits.size == stage and chances.size == @outcomes.all.size
+    invariant every done, each in visits { each.is_ratio(flow.visits(@moves, done), whole.value()) }
+    invariant every at, chance in chances { chance.value() == @reaching(flow, at, stage) }
+    invariant trapped.value() == @trapped(flow, stage) and spent.value() == @spent(flow, stage)
+    invariant chances.sum(chance => chance.value())
+      == range_list(0, stage).sum(done => flow.stopping(@moves, done))
+
     times = rate.mul_int(max(@moves[stage].sum(), 1))
     visits.push(Fraction(times, whole))
     if @outcomes.of_stage[stage] is some(at) { chances[at] = chances[at].add(times) }
@@ -93,6 +121,7 @@ pub fn Solution.forecast(self, starts: [Size]) -> Forecast {
     }
   }
 
+  proof all_tickets_stop(flow, @moves)
   Forecast {
     flow,
     chances: chances.map(chance => Fraction(chance, whole)),
@@ -100,6 +129,33 @@ pub fn Solution.forecast(self, starts: [Size]) -> Forecast {
     trap_chance: Fraction(trapped, whole),
     spent_outside_traps: Fraction(spent, whole.mul(@chain.process.cost_scale)),
   }
+}
+
+// These add up the visits to the first `count` stages: for one outcome, for all traps, and as a
+// cost.
+spec fn Solution.reaching(self, flow: Flow, outcome: Int, count: Int) -> Int {
+  range_list(0, count).sum(stage => {
+    if @outcomes.of_stage.get(stage) is some(some(at)) and at == outcome {
+      flow.visits(@moves, stage)
+    } else {
+      0
+    }
+  })
+}
+
+spec fn Solution.trapped(self, flow: Flow, count: Int) -> Int {
+  range_list(0, count)
+    .sum(stage => if @outcomes.has_trap_at(stage) { flow.visits(@moves, stage) } else { 0 })
+}
+
+spec fn Solution.spent(self, flow: Flow, count: Int) -> Int {
+  range_list(0, count).sum(stage => {
+    if @chain.process.stages.get(stage) is some(listed) and not @outcomes.has_trap_at(stage) {
+      flow.visits(@moves, stage) * listed.cost.value()
+    } else {
+      0
+    }
+  })
 }
 
 // Nothing is proved about the inverse, so each answer that comes from it is checked.

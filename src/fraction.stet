@@ -18,6 +18,10 @@ pub fn Fraction.of(numerator: Int, denominator: Int) -> Fraction {
 
 pub fn Fraction.sign(self) -> Int { @numerator.sign() }
 
+pub spec fn Fraction.is_ratio(self, numerator: Int, denominator: Int) -> Bool {
+  @numerator.value() == numerator and @denominator.value() == denominator
+}
+
 pub spec fn Fraction.is_at_most(self, other: Fraction) -> Bool {
   @numerator.value() * other.denominator.value() <= other.numerator.value() * @denominator.value()
 }

@@ -57,6 +57,10 @@ pub fn Outcomes.find(chain: Chain) -> Outcomes {
 
 pub fn Outcomes.is_passing(self, stage: Size) -> Bool { @of_stage[stage] is none }
 
+pub spec fn Outcomes.has_trap_at(self, stage: Int) -> Bool {
+  @of_stage.get(stage) is some(some(at)) and @all.get(at) is some(:trap(_))
+}
+
 pub fn Outcomes.is_trapped(self, stage: Size) -> Bool {
   @of_stage[stage] is some(at) and @all[at] is :trap(_)
 }
