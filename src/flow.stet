@@ -23,7 +23,7 @@ spec fn leaving(moves: [List<Size>], from: Int) -> Int {
   if 0 <= from < moves.size { moves[from].sum() } else { 0 }
 }
 
-spec fn Flow.rate(self, stage: Int) -> Int {
+pub spec fn Flow.rate(self, stage: Int) -> Int {
   if 0 <= stage < @rates.size { @rates[stage].value() } else { 0 }
 }
 

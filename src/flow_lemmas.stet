@@ -102,3 +102,60 @@ pub proof fn all_tickets_stop(flow: Flow, moves: [List<Size>]) {
     stage => flow.joining(moves, stage, everything),
   )
 }
+
+pub proof fn no_term_exceeds_the_sum(count: Int, term: fn(Int) -> Int) {
+  require every at in 0..count { term(at) >= 0 }
+  claim range_list(0, count).sum(term) >= 0
+  claim every at in 0..count { term(at) <= range_list(0, count).sum(term) }
+}
+
+// A stage is visited if tickets start there, or if a visited stage has a move to it.
+proof fn visits_spread(flow: Flow, moves: [List<Size>], from: Int, to: Int) {
+  require flow.balances(moves), 0 <= from < moves.size, 0 <= to < moves.size
+  claim if flow.starting(to) > 0 or flow.along(moves, from, to) > 0 { flow.rate(to) > 0 }
+
+  no_term_exceeds_the_sum(moves.size, each => flow.along(moves, each, to))
+}
+
+// If no ticket stops in a closed group, then none starts in it or moves into it.
+proof fn nothing_joins(flow: Flow, moves: [List<Size>], group: [Bool], from: Int, to: Int) {
+  require flow.balances(moves), is_closed(moves, group)
+  require every stage in 0..moves.size {
+    if group[stage] { flow.stopping(moves, stage) == 0 }
+  }
+
+  require 0 <= from < moves.size, 0 <= to < moves.size, group[to]
+  claim flow.starting(to) == 0
+  claim group[from] or flow.along(moves, from, to) == 0
+
+  closed_group_keeps_all(flow, moves, group)
+  sum_bounds(
+    range_list(0, moves.size),
+    stage => only(group, stage, flow.stopping(moves, stage)),
+    0,
+    0,
+  )
+  prove every stage in 0..moves.size { flow.joining(moves, stage, group) >= 0 } by {
+    no_term_exceeds_the_sum(moves.size, each => only(group, each, flow.along(moves, stage, each)))
+  }
+
+  no_term_exceeds_the_sum(moves.size, stage => flow.joining(moves, stage, group))
+  no_term_exceeds_the_sum(moves.size, each => only(group, each, flow.along(moves, from, each)))
+  prove flow.joining(moves, to, group) == 0 and flow.joining(moves, from, group) == 0
+}
+
+// The same, for one step of a walk: from a visited stage outside the group, or from a start, a
+// ticket only gets to another such stage.
+pub proof fn stays_outside(flow: Flow, moves: [List<Size>], group: [Bool], from: Int, to: Int) {
+  require flow.balances(moves), is_closed(moves, group)
+  require every stage in 0..moves.size {
+    if group[stage] { flow.stopping(moves, stage) == 0 }
+  }
+
+  require 0 <= from < moves.size, 0 <= to < moves.size
+  require flow.starts[to] > 0 or (flow.rate(from) > 0 and not group[from] and moves[from][to] > 0)
+  claim flow.rate(to) > 0 and not group[to]
+
+  visits_spread(flow, moves, from, to)
+  if group[to] { nothing_joins(flow, moves, group, from, to) }
+}

@@ -1,7 +1,9 @@
 // Solves a chain for the chance of each outcome, the expected visits and the expected cost.
+part forecast_lemmas
+
 import big { Integer }
 import ./chain { Chain, is_square }
-import ./flow { Flow, all_tickets_stop }
+import ./flow { Flow, all_tickets_stop, is_closed, no_term_exceeds_the_sum, stays_outside }
 import ./fraction { Fraction }
 import ./matrix
 import ./outcomes { Outcomes }

@@ -1,0 +1,78 @@
+// The rule about traps. It's stated in terms of the observed moves, so it doesn't rely on the code
+// that finds the traps.
+part of forecast
+
+spec fn has_no_way_out(chain: Chain, group: [Bool]) -> Bool {
+  is_closed(chain.counts, group) and group.size == chain.size() and every stage in 0..group.size {
+    if group[stage] { not chain.is_ending(stage) }
+  }
+}
+
+// A ticket could take this route: it begins at one of `starts`, and makes only observed moves.
+spec fn is_route(chain: Chain, starts: [Size], route: [Size]) -> Bool {
+  starts.size == chain.size()
+    and route.size > 0
+    and route.all(stage => stage < chain.size())
+    and starts[route[0]] > 0
+    and every step in 1..route.size {
+      not chain.is_ending(route[step - 1]) and chain.counts[route[step - 1]][route[step]] > 0
+    }
+}
+
+// A ticket that can get into a group of stages with no way out is never given a finite cost.
+pub proof fn no_way_out_has_no_finite_cost(
+  solution: Solution,
+  starts: [Size],
+  route: [Size],
+  group: [Bool],
+) {
+  require is_route(solution.chain, starts, route), starts.sum() > 0
+  require has_no_way_out(solution.chain, group), group[route[route.size - 1]]
+  claim if solution.forecast(starts) returns expected { expected.cost() is none }
+
+  if solution.forecast(starts) returns expected {
+    flow = expected.flow
+    size = solution.chain.size()
+    no_term_exceeds_the_sum(size, stage => {
+      if solution.outcomes.has_trap_at(stage) { flow.visits(solution.moves, stage) } else { 0 }
+    })
+
+    if solution.trapped(flow, size) == 0 {
+      prove traps_are_unvisited(solution, flow)
+      route_stays_outside(solution, flow, route, group, route.size - 1)
+    }
+  }
+}
+
+spec fn traps_are_unvisited(solution: Solution, flow: Flow) -> Bool {
+  every stage in 0..solution.chain.size() {
+    if solution.outcomes.has_trap_at(stage) { flow.rate(stage) == 0 }
+  }
+}
+
+proof fn route_stays_outside(
+  solution: Solution,
+  flow: Flow,
+  route: [Size],
+  group: [Bool],
+  step: Int,
+) {
+  require flow.balances(solution.moves), traps_are_unvisited(solution, flow)
+  require is_route(solution.chain, flow.starts, route), has_no_way_out(solution.chain, group)
+  require 0 <= step < route.size
+  decreases step
+  claim flow.rate(route[step]) > 0 and not group[route[step]]
+
+  prove is_closed(solution.moves, group)
+  prove every stage in 0..group.size {
+    if group[stage] { flow.stopping(solution.moves, stage) == 0 }
+  }
+
+  if step == 0 {
+    stays_outside(flow, solution.moves, group, route[0], route[0])
+  } else {
+    route_stays_outside(solution, flow, route, group, step - 1)
+    prove solution.outcomes.is_passing(route[step - 1])
+    stays_outside(flow, solution.moves, group, route[step - 1], route[step])
+  }
+}
