@@ -1,3 +1,4 @@
+import ./model
 import ./samples { records_of }
 
 fn report(words: Str) -> Text { write(records_of(words)) }
@@ -86,4 +87,51 @@ test "no removal is advised unless it saves something" {
     No rework step can be removed at a saving.
 
     """)
+}
+
+// Reads the report's tables back, in the form that the model gives.
+fn printed_figures(text: Str) -> List<Text> {
+  var heading = "", figures = List<Text>()
+  for row in text.lines() {
+    if row.starts_with("  ") {
+      cells = row.split_text("  ").filter(cell => not cell.is_blank())
+      figures.push("{heading}: {cells[0]} = {cells[cells.size - 1].trim()}")
+    } else {
+      heading = if row.starts_with("Saving") { "Saving" } else { row }
+    }
+  }
+
+  figures.sorted()
+}
+
+type Work = a | b | c | d | e
+type Close = unfinished | solved | abandoned
+type Route = List<Work> where 1 <= it.size <= 6
+type Tickets = List<(Route, Close)> where 1 <= it.size <= 10
+
+test "every printed figure matches the model" (tickets: Tickets) {
+  words = tickets
+    .map(((route, close)) => {
+      ending = match close {
+        :unfinished => ""
+        :solved => "Y"
+        :abandoned => "Z"
+      }
+
+      route.map(stage => stage.name).join("") + ending
+    })
+    .join(" ")
+  expect printed_figures(report(words)) == model.figures(words)
+}
+
+test "loops beside traps match the model" {
+  words = each(
+    "abaY abY acc",
+    "abaY abcc aaY",
+    "abcbcaZ abdede bY",
+    "edcbabcdeY cZ",
+    "aeabcbY ad Z",
+    "babcbY caca",
+  )
+  expect printed_figures(report(words)) == model.figures(words)
 }
