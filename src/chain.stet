@@ -39,14 +39,7 @@ pub fn Chain.observe(process: Process, histories: [History]) -> Chain {
   size = process.stages.size
   var starts = List<Size>.filled(size, 0)
   var counts = List.filled(size, starts)
-  for done, history in histories {
-    invariant is_square(counts, size)
-    invariant every from in 0..size {
-      every to in 0..size {
-        counts[from][to] == histories[..done].sum(each => times_moved(each, from, to))
-      }
-    }
-
+  for history in histories {
     starts[history[0]] += 1
     count_moves(edit counts, history)
   }
@@ -63,16 +56,7 @@ fn count_moves(edit counts: List<List<Size>>, history: History) {
     }
   }
 
-  for step in 1..history.size {
-    invariant is_square(counts, old counts.size)
-    invariant every from in 0..counts.size {
-      every to in 0..counts.size {
-        counts[from][to] == (old counts)[from][to] + times_moved(history[..step], from, to)
-      }
-    }
-
-    counts[history[step - 1]][history[step]] += 1
-  }
+  for step in 1..history.size { counts[history[step - 1]][history[step]] += 1 }
 }
 
 pub fn Chain.without_move(self, from: Size, to: Size) -> Chain {

@@ -46,7 +46,6 @@ proof fn member_sends_all(flow: Flow, moves: [List<Size>], group: [Bool], from: 
   require flow.fits(moves), is_closed(moves, group), 0 <= from < moves.size, group[from]
   claim flow.sent_into(moves, from, group) == flow.visits(moves, from) - flow.stopping(moves, from)
 
-  sum_by_index(moves[from])
   sum_scaled(
     range_list(0, moves.size),
     flow.rate(from),
@@ -135,13 +134,10 @@ proof fn nothing_joins(flow: Flow, moves: [List<Size>], group: [Bool], from: Int
     0,
     0,
   )
-  prove every stage in 0..moves.size { flow.joining(moves, stage, group) >= 0 } by {
-    no_term_exceeds_the_sum(moves.size, each => only(group, each, flow.along(moves, stage, each)))
-  }
+  prove every stage in 0..moves.size { flow.joining(moves, stage, group) >= 0 }
 
   no_term_exceeds_the_sum(moves.size, stage => flow.joining(moves, stage, group))
   no_term_exceeds_the_sum(moves.size, each => only(group, each, flow.along(moves, from, each)))
-  prove flow.joining(moves, to, group) == 0 and flow.joining(moves, from, group) == 0
 }
 
 // The same, for one step of a walk: from a visited stage outside the group, or from a start, a

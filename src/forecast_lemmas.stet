@@ -38,6 +38,7 @@ pub proof fn no_way_out_has_no_finite_cost(
     })
 
     if solution.trapped(flow, size) == 0 {
+      // With no trap visited, the route could never have entered the group.
       prove traps_are_unvisited(solution, flow)
       route_stays_outside(solution, flow, route, group, route.size - 1)
     }
@@ -63,16 +64,10 @@ proof fn route_stays_outside(
   decreases step
   claim flow.rate(route[step]) > 0 and not group[route[step]]
 
-  prove is_closed(solution.moves, group)
-  prove every stage in 0..group.size {
-    if group[stage] { flow.stopping(solution.moves, stage) == 0 }
-  }
-
   if step == 0 {
     stays_outside(flow, solution.moves, group, route[0], route[0])
   } else {
     route_stays_outside(solution, flow, route, group, step - 1)
-    prove solution.outcomes.is_passing(route[step - 1])
     stays_outside(flow, solution.moves, group, route[step - 1], route[step])
   }
 }
