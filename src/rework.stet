@@ -95,6 +95,8 @@ fn rework_moves(chain: Chain) -> List<(Size, Size)> {
   for from, counts in chain.counts {
     off_loop =
       List.filled_by(chain.size(), stage => stage).filter(stage => loops[stage] != loops[from])
+
+    // allow(slow-guard): checking the starts takes less time than the search from them.
     can_get_off = backward.reached_along(off_loop, (_, stage) => stage > from)
     for to, count in counts {
       if count > 0 and not can_get_off[to] { moves.push((from, to)) }
