@@ -22,3 +22,16 @@
 5. The chances, visits and costs are exact for those counts.
 6. The rework step that I'm told to remove saves at least as much as any other, and removing it
    traps no more tickets.
+
+## Other rules
+- Spaces around a cell are dropped, and rows with nothing in them are skipped. Column names and kinds
+  may be in any case, but stage names and ticket ids have to match exactly.
+- A stage in a history has to be in the stages file, and a cost can't be blank or negative.
+- A histories file with no tickets is refused. A stages file with no ending isn't: all ends in traps.
+- Two rows in a row for the same ticket and work stage are two visits, and so a rework step.
+- A work stage that no ticket visited is named and left out. An ending that none reached has chance 0.
+- A trap is named after its first stage in the stages file. Moves inside it aren't rework steps.
+- A stage that can't be reached gets no line of visits.
+- If removals tie, the first in the stages' order is advised, and the others are named.
+- Rounded figures have two places, with halves away from zero. One that isn't exactly zero or 100% is
+  never shown as such, but as `<0.01`, `>-0.01` or `>99.99%`.
