@@ -1,45 +1,74 @@
-// A slow and plain version of the whole report, for the sample stages. It shares no code with the
-// program: it works backward from the outcomes by Cramer's rule, and solves each removal afresh.
+// A slow and plain version of the whole report. It shares no code with the program: it works
+// backward from the outcomes by Cramer's rule, solves each removal afresh, and renumbers nothing.
 
-const letters = "abcdeYZ"
-const costs = [1, 2, 3, 4, 5, 0, 10]
-const all = [0, 1, 2, 3, 4, 5, 6]
+pub data Stage { name: Text, is_ending: Bool, cost_in_thousandths: Int }
 
-type Model { counts: [[Int; 7]; 7], starts: [Int; 7] }
-type Ratio { top: Int, bottom: Int }
+// A row of the histories file. `stage` is a position in the stages file.
+pub data Visit { ticket: Int, stage: Int }
+
+type Model { stages: List<Stage>, counts: List<List<Int>>, starts: List<Int> }
+
+// It's in lowest terms, and `bottom` is positive.
+type Ratio { top: i128, bottom: i128 }
+
+fn Ratio.new(top: i128, bottom: i128) -> Ratio {
+  var common = bottom, rest = max(top, -top)
+  while rest != 0 { (common, rest) = (rest, common % rest) }
+  Ratio { top: top / common, bottom: bottom / common }
+}
 
 fn Ratio.minus(self, other: Ratio) -> Ratio {
-  Ratio { top: @top * other.bottom - other.top * @bottom, bottom: @bottom * other.bottom }
+  Ratio(@top * other.bottom - other.top * @bottom, @bottom * other.bottom)
 }
 
 fn Ratio.exact(self) -> Text {
-  common = @top.abs().gcd(@bottom)
-  if common == @bottom { "{@top / common}" } else { "{@top / common}/{@bottom / common}" }
+  if @bottom == 1 { "{@top}" } else { "{@top}/{@bottom}" }
 }
 
-fn name(stage: Int) -> Str { letters[stage..stage + 1] }
+fn Ratio.rounded(self) -> Text {
+  hundredths = (200 * max(@top, -@top) + @bottom) / (2 * @bottom)
+  if hundredths == 0 and @top > 0 { return "<0.01" }
+  if hundredths == 0 and @top < 0 { return ">-0.01" }
+  "{if @top < 0 { "-" } else { "" }}{hundredths / 100}.{hundredths / 10 % 10}{hundredths % 10}"
+}
 
-fn is_ending(stage: Int) -> Bool { stage >= 5 }
+fn Ratio.percent(self) -> Text {
+  if 99_995 * @bottom <= 100_000 * @top and @top < @bottom { return ">99.99%" }
+  "{Ratio(100 * @top, @bottom).rounded()}%"
+}
+
+fn Model.all(self) -> List<Int> { List.filled_by(@stages.size, stage => stage) }
+
+fn Model.name(self, stage: Int) -> Text { @stages[stage].name }
+
+fn Model.names(self, stages: [Int]) -> Text { stages.map(stage => @name(stage)).join(", ") }
+
+fn Model.is_ending(self, stage: Int) -> Bool { @stages[stage].is_ending }
 
 // Follows observed moves from `start`, but not on from a stage numbered below `lowest`.
-fn Model.reaches(self, start: Int, goal: Int, lowest: Int = 0) -> Bool {
+fn Model.reached(self, start: Int, lowest: Int = 0) -> List<Int> {
   var seen: List<Int> = [start], next = 0
   while seen.get(next) is some(from) {
     next += 1
-    for to in all {
-      if from >= lowest and @counts[from][to] > 0 { seen.push_unique(to) }
+    for to, count in @counts[from] {
+      if from >= lowest and count > 0 { seen.push_unique(to) }
     }
   }
 
-  seen.has(goal)
+  seen.sorted()
 }
 
 fn Model.is_visited(self, stage: Int) -> Bool {
-  @starts[stage] > 0 or all.any(from => @counts[from][stage] > 0)
+  @starts[stage] > 0 or @counts.any(row => row[stage] > 0)
 }
 
 fn Model.is_trapped(self, stage: Int) -> Bool {
-  not is_ending(stage) and all.all(other => not @reaches(stage, other) or @reaches(other, stage))
+  not @is_ending(stage) and @reached(stage).all(other => @reached(other).has(stage))
+}
+
+// Returns the first stage of each trap.
+fn Model.traps(self) -> List<Int> {
+  @all().filter(stage => @is_visited(stage) and @is_trapped(stage) and @reached(stage)[0] == stage)
 }
 
 fn determinant(rows: [List<Int>], columns: [Int]) -> Int {
@@ -57,9 +86,9 @@ fn determinant(rows: [List<Int>], columns: [Int]) -> Int {
 // The expected total of a reward for each visit, up to the first visit to an ending or a trap.
 fn Model.expected(self, starts: [Int], reward: fn(Int) -> Int) -> Ratio {
   var rows = List<List<Int>>()
-  for from in all {
-    stops = is_ending(from) or @is_trapped(from)
-    var row = all.map(to => if stops { 0 } else { -@counts[from][to] })
+  for from in @all() {
+    stops = @is_ending(from) or @is_trapped(from)
+    var row = @counts[from].map(count => if stops { 0 } else { -count })
     total = if stops { 1 } else { @counts[from].sum() }
     row[from] += total
     row.push(total * reward(from))
@@ -68,12 +97,11 @@ fn Model.expected(self, starts: [Int], reward: fn(Int) -> Int) -> Ratio {
 
   var top = 0
   for start, count in starts {
-    if count > 0 {
-      top += count * determinant(rows, all.map(at => if at == start { 7 } else { at }))
-    }
+    if count == 0 { continue }
+    top += count * determinant(rows, @all().map(at => if at == start { rows.size } else { at }))
   }
 
-  Ratio { top, bottom: starts.sum() * determinant(rows, all) }
+  Ratio(top, starts.sum() * determinant(rows, @all()))
 }
 
 fn Model.trap_chance(self, starts: [Int]) -> Ratio {
@@ -81,97 +109,149 @@ fn Model.trap_chance(self, starts: [Int]) -> Ratio {
 }
 
 fn Model.spent(self, starts: [Int]) -> Ratio {
-  @expected(starts, stage => if @is_trapped(stage) { 0 } else { costs[stage] })
+  thousandths = @expected(starts, stage => if @is_trapped(stage) {
+    0
+  } else {
+    @stages[stage].cost_in_thousandths
+  })
+
+  Ratio(thousandths.top, thousandths.bottom * 1000)
 }
 
-fn Model.forecast(self, heading: Str, starts: [Int], with_visits: Bool) -> List<Text> {
-  var lines = List<Text>()
-  for stage in all {
-    is_first_of_trap = @is_visited(stage)
-      and @is_trapped(stage)
-      and all.all(other => other >= stage or not @reaches(stage, other))
-    if is_ending(stage) or is_first_of_trap {
-      chance = @expected(starts, other => if @reaches(stage, other) { 1 } else { 0 })
-      verb = if is_ending(stage) { "ends in" } else { "trapped at" }
-      lines.push("{verb} {name(stage)} = {chance.exact()}")
-    }
+fn table_text(heading: Str, rows: [(Text, Text, Text)]) -> Text {
+  label_width = rows.map(row => row.0.size).max() else return ""
+  figure_width = rows.map(row => row.1.size).max() else return ""
+  var text = "{heading}\n"
+  for (label, figure, detail) in rows {
+    line = "  {label.pad_end(label_width)}  {figure.pad_start(figure_width)}  {detail}"
+    text += "{line.trim_end()}\n"
+  }
 
-    is_reached = all.any(start => starts[start] > 0 and @reaches(start, stage))
-    if with_visits and is_reached and not is_ending(stage) {
-      visits = @expected(starts, other => if other == stage { 1 } else { 0 }).exact()
-      lines.push(
-        "visits to {name(stage)} = {if @is_trapped(stage) { "not finite" } else { visits }}"
-      )
+  text
+}
+
+fn Model.forecast(self, heading: Str, starts: [Int], with_visits: Bool = true) -> Text {
+  var rows = List<(Text, Text, Text)>()
+  for stage in @all().filter(at => @is_ending(at)) + @traps() {
+    chance = @expected(starts, other => if @reached(stage).has(other) { 1 } else { 0 })
+    verb = if @is_ending(stage) { "ends in" } else { "trapped at" }
+    rows.push(("{verb} {@name(stage)}", chance.percent(), chance.exact()))
+  }
+
+  for stage in @all() {
+    is_reached = @all().any(start => starts[start] > 0 and @reached(start).has(stage))
+    if not with_visits or not is_reached or @is_ending(stage) { continue }
+    if @is_trapped(stage) {
+      rows.push(("visits to {@name(stage)}", "not finite", ""))
+    } else {
+      visits = @expected(starts, other => if other == stage { 1 } else { 0 })
+      rows.push(("visits to {@name(stage)}", visits.rounded(), visits.exact()))
     }
   }
 
   spent = @spent(starts)
   if @trap_chance(starts).top == 0 {
-    lines.push("expected cost = {spent.exact()}")
+    rows.push(("expected cost", spent.rounded(), spent.exact()))
   } else {
-    lines.push("expected cost = not finite")
-    if spent.top > 0 { lines.push("spent outside traps = {spent.exact()}") }
+    rows.push(("expected cost", "not finite", ""))
+    if spent.top > 0 {
+      rows.push(("spent outside traps", spent.rounded(), spent.exact()))
+    }
   }
 
-  lines.map(line => "{heading}: {line}")
+  table_text(heading, rows)
 }
 
 fn Model.is_rework(self, from: Int, to: Int) -> Bool {
   @counts[from][to] > 0
     and not @is_trapped(from)
-    and all.all(stage => @reaches(stage, from) or not @reaches(to, stage, lowest: from + 1))
+    and @reached(to, lowest: from + 1).all(stage => @reached(stage).has(from))
 }
 
 fn Model.rework(self) -> List<Text> {
-  var lines = List<Text>(), best_lines = List<Text>(), best = Ratio { top: 0, bottom: 1 }
-  for from in all {
-    for to in all {
-      if not @is_rework(from, to) { continue }
-      step = "{name(from)} -> {name(to)}"
-      var without = self
+  var rows = List<(Text, Text, Text)>(), best = Ratio(0, 1), best_steps = List<Text>(), after = ""
+  for from in @all() {
+    for to in @all().filter(stage => @is_rework(from, stage)) {
+      step = "{@name(from)} -> {@name(to)}"
+      var without = copy self
       without.counts[from][to] = 0
       if without.is_trapped(from) {
-        lines.push("Saving: {step} = tickets would have no way out")
+        rows.push((step, "none", "tickets would have no way out"))
       } else if without.trap_chance(@starts).minus(@trap_chance(@starts)).top > 0 {
-        lines.push("Saving: {step} = more tickets would be trapped")
+        rows.push((step, "none", "more tickets would be trapped"))
       } else {
         saving = @spent(@starts).minus(without.spent(@starts))
-        lines.push("Saving: {step} = {saving.exact()}")
-        if i128(saving.top) * best.bottom > i128(best.top) * saving.bottom {
+        rows.push((step, saving.rounded(), saving.exact()))
+        if saving.minus(best).top > 0 {
           best = saving
-          best_lines = without.forecast("For a new ticket, without {step}", @starts, false)
+          best_steps.clear()
+          after = without.forecast("For a new ticket, without {step}", @starts, with_visits: false)
         }
+
+        if saving == best { best_steps.push(step) }
       }
     }
   }
 
-  lines + best_lines
-}
-
-// Returns each figure as "heading: label = exact value", sorted. Each word is a ticket's history.
-pub fn figures(words: Str) -> List<Text> {
-  var model = Model { counts: [[0; 7]; 7], starts: [0; 7] }
-  for word in words.words() {
-    stages = word.bytes.map(letter => letters.find(letter) else panic("not a sample stage"))
-    model.starts[stages[0]] += 1
-    for at in 1..stages.size { model.counts[stages[at - 1]][stages[at]] += 1 }
+  scope = if @traps().is_empty() { "" } else { " outside traps" }
+  if rows.is_empty() { return ["There are no rework steps{scope}.\n"] }
+  savings = table_text("Saving per new ticket{scope}, if one rework step is removed", rows)
+  if best.top == 0 {
+    return [savings, "No rework step can be removed at a saving.\n"]
   }
 
-  var lines = model.forecast("For a new ticket", model.starts, true) + model.rework()
-  for from in all {
-    if is_ending(from) or not model.is_visited(from) { continue }
-    lines += model.forecast(
-      "From {name(from)}",
-      all.map(at => if at == from { 1 } else { 0 }),
-      true,
-    )
-    for to, count in model.counts[from] {
+  verdict = "Best step to remove: {best_steps[0]}, saving {best.rounded()} per new ticket{scope}\n"
+  [savings, verdict + best_steps[1..].map(step => "Tied with: {step}\n").join(""), after]
+}
+
+fn Model.observed_moves(self) -> Text {
+  var rows = List<(Text, Text, Text)>()
+  for from, counts in @counts {
+    for to, count in counts {
       if count == 0 { continue }
-      lines.push(
-        "Observed moves: {name(from)} -> {name(to)} = {count} of {model.counts[from].sum()}"
-      )
+      chance = Ratio(count, counts.sum())
+      rows.push(("{@name(from)} -> {@name(to)}", chance.percent(), "{count} of {counts.sum()}"))
     }
   }
 
-  lines.sorted()
+  table_text("Observed moves", rows)
+}
+
+fn Model.trap_line(self, first: Int) -> Text {
+  if @counts[first].sum() == 0 {
+    "Trap at {@name(first)}: unfinished histories stop here, and no ticket was seen to leave\n"
+  } else {
+    "Trap at {@name(first)}: a loop with no way out, made of {@names(@reached(first))}\n"
+  }
+}
+
+pub fn report(stages: [Stage], visits: [Visit]) -> Text {
+  zeros = List.filled(stages.size, 0)
+  var model = Model { stages, counts: List.filled(stages.size, zeros), starts: zeros }
+  for at, visit in visits {
+    if visits[..at].last_where(earlier => earlier.ticket == visit.ticket) is some(previous) {
+      model.counts[previous.stage][visit.stage] += 1
+    } else {
+      model.starts[visit.stage] += 1
+    }
+  }
+
+  tickets = model.starts.sum()
+  finished = visits.count(visit => model.is_ending(visit.stage))
+  var opening = "Tickets: {tickets} ({finished} finished, {tickets - finished} unfinished)\n"
+  work = model.all().filter(stage => not model.is_ending(stage))
+  unvisited = work.filter(stage => not model.is_visited(stage))
+  if not unvisited.is_empty() {
+    opening += "Never visited, so left out: {model.names(unvisited)}\n"
+  }
+
+  traps = model.traps().map(first => model.trap_line(first)).join("")
+  var sections: List<Text> = [opening, model.observed_moves(), traps]
+  for from in work.filter(stage => model.is_visited(stage)) {
+    starts = model.all().map(stage => if stage == from { 1 } else { 0 })
+    sections.push(model.forecast("From {model.name(from)}", starts))
+  }
+
+  sections.push(model.forecast("For a new ticket", model.starts))
+  (sections + model.rework()).filter(text => text != "").join("\n")
 }

@@ -89,19 +89,29 @@ test "no removal is advised unless it saves something" {
     """)
 }
 
-// Reads the report's tables back, in the form that the model gives.
-fn printed_figures(text: Str) -> List<Text> {
-  var heading = "", figures = List<Text>()
-  for row in text.lines() {
-    if row.starts_with("  ") {
-      cells = row.split_text("  ").filter(cell => not cell.is_blank())
-      figures.push("{heading}: {cells[0]} = {cells[cells.size - 1].trim()}")
-    } else {
-      heading = if row.starts_with("Saving") { "Saving" } else { row }
+// Returns what the model prints for the sample stages.
+fn model_report(words: Str) -> Text {
+  letters = "abcdeYZ"
+  costs = [1, 2, 3, 4, 5, 0, 10]
+  stages = List.filled_by(7, at => {
+    model.Stage {
+      name: letters[at..at + 1],
+      is_ending: at >= 5,
+      cost_in_thousandths: 1000 * costs[at],
+    }
+  })
+
+  var visits = List<model.Visit>()
+  for ticket, word in words.words().list() {
+    for letter in word.bytes {
+      visits.push(model.Visit {
+        ticket,
+        stage: letters.find(letter) else panic("not a sample stage"),
+      })
     }
   }
 
-  figures.sorted()
+  model.report(stages, visits)
 }
 
 type Work = a | b | c | d | e
@@ -109,7 +119,7 @@ type Close = unfinished | solved | abandoned
 type Route = List<Work> where 1 <= it.size <= 6
 type Tickets = List<(Route, Close)> where 1 <= it.size <= 10
 
-test "every printed figure matches the model" (tickets: Tickets) {
+test "the whole report matches the model" (tickets: Tickets) {
   words = tickets
     .map(((route, close)) => {
       ending = match close {
@@ -121,7 +131,7 @@ test "every printed figure matches the model" (tickets: Tickets) {
       route.map(stage => stage.name).join("") + ending
     })
     .join(" ")
-  expect printed_figures(report(words)) == model.figures(words)
+  expect report(words) == model_report(words)
 }
 
 test "loops beside traps match the model" {
@@ -133,5 +143,5 @@ test "loops beside traps match the model" {
     "aeabcbY ad Z",
     "babcbY caca",
   )
-  expect printed_figures(report(words)) == model.figures(words)
+  expect report(words) == model_report(words)
 }
