@@ -1,4 +1,6 @@
+import random
 import ./model
+import ./process
 import ./samples { records_of }
 
 fn report(words: Str) -> Text { write(records_of(words)) }
@@ -144,4 +146,84 @@ test "loops beside traps match the model" {
     "babcbY caca",
   )
   expect report(words) == model_report(words)
+}
+
+table Cost   | written: Str | thousandths: Int {
+  free       | "0"          | 0
+  free_cents | "0.00"       | 0
+  one        | "1"          | 1000
+  seven      | "7."         | 7000
+  half       | ".5"         | 500
+  eighth     | "0.125"      | 125
+  tiny       | "0.001"      | 1
+  with_cents | "12.50"      | 12_500
+}
+
+data Listed { is_ending: Bool, cost: Cost }
+
+// Writes both files, and compares what the program makes of them with the model's report.
+fn expect_model_report(listed: [Listed], visits: [model.Visit]) {
+  var stages_file = "stage,kind,cost\n", stages = List<model.Stage>()
+  for at, Listed { is_ending, cost } in listed {
+    stages_file += "s{at},{if is_ending { "ending" } else { "work" }},{cost.written}\n"
+    stages.push(model.Stage { name: "s{at}", is_ending, cost_in_thousandths: cost.thousandths })
+  }
+
+  rows = visits.map(visit => "{visit.ticket},s{visit.stage}\n").join("")
+  records = histories.read("ticket,stage\n{rows}", process.read(stages_file))
+  expect write(records) == model.report(stages, visits)
+}
+
+// Three tickets are open at a time, so their rows are mixed. Each stage has only a few moves, so
+// that traps and separate loops are common.
+fn random_visits(edit rng: random.Rng, listed: [Listed]) -> List<model.Visit> {
+  next_stages = listed.map(_ => List.filled_by(1 + rng.below(4), _ => rng.below(listed.size)))
+  var visits = List<model.Visit>(), open = List<model.Visit?>.filled(3, none)
+  for row in 0..=rng.below(40) {
+    slot = rng.below(3)
+    visit = if open[slot] is some(last) and not listed[last.stage].is_ending and rng.below(8) > 0 {
+      choices = next_stages[last.stage]
+      model.Visit { ticket: last.ticket, stage: choices[rng.below(choices.size)] }
+    } else {
+      model.Visit { ticket: row, stage: rng.below(listed.size) }
+    }
+
+    open[slot] = visit
+    visits.push(visit)
+  }
+
+  visits
+}
+
+test "any stages, with mixed rows, match the model" (seed: u32) {
+  var rng = random.new(seed)
+  for size in 1..=7 {
+    listed = List.filled_by(size, _ => {
+      Listed { is_ending: rng.below(4) == 0, cost: Cost.all[rng.below(Cost.all.size)] }
+    })
+
+    expect_model_report(listed, random_visits(edit rng, listed))
+  }
+}
+
+test "every set of moves among three work stages and an ending matches the model" {
+  set_time_limit(120s)
+
+  // The ending comes first, two stages cost the same, and one is free.
+  listed = [
+    Listed { is_ending: true, cost: :half },
+    Listed { is_ending: false, cost: :one },
+    Listed { is_ending: false, cost: :free },
+    Listed { is_ending: false, cost: :one },
+  ]
+  for moves in 1..4096 {
+    var visits = List<model.Visit>()
+    for ticket in 0..12 {
+      if ((moves >> ticket) & 1) == 0 { continue }
+      visits.push(model.Visit { ticket, stage: 1 + ticket / 4 })
+      visits.push(model.Visit { ticket, stage: ticket % 4 })
+    }
+
+    expect_model_report(listed, visits)
+  }
 }
