@@ -15,6 +15,13 @@ pub spec fn Flow.fits(self, moves: [List<Size>]) -> Bool {
   is_square(moves, moves.size) and @rates.size == moves.size and @starts.size == moves.size
 }
 
+// It's the flow of one ticket, which begins at this stage.
+pub spec fn Flow.starts_only_at(self, stage: Int) -> Bool {
+  @starts.sum() == 1 and every at, count in @starts {
+    count == if at == stage { 1 } else { 0 }
+  }
+}
+
 spec fn counted(moves: [List<Size>], from: Int, to: Int) -> Int {
   if 0 <= from < moves.size and 0 <= to < moves[from].size { moves[from][to] } else { 0 }
 }

@@ -68,38 +68,47 @@ fn coefficients(stage: Int, moves: [Size]) -> List<Integer> {
 }
 
 pub fn Solution.from_stage(self, stage: Size) -> Forecast {
+  claim @gives(result) and result.flow.starts_only_at(stage)
+
   var starts = List<Size>.filled(@chain.size(), 0)
   starts[stage] = 1
   @forecast(starts)
 }
 
 // A new ticket starts where past tickets did, in the same proportions.
-pub fn Solution.for_new_ticket(self) -> Forecast { @forecast(@chain.starts) }
+pub fn Solution.for_new_ticket(self) -> Forecast {
+  claim @gives(result) and result.flow.starts == @chain.starts
+
+  @forecast(@chain.starts)
+}
+
+// The forecast's flow balances, and every figure is one of its visits, or a sum of them, over the
+// same denominator. The chances of all endings and traps total exactly one.
+pub spec fn Solution.gives(self, expected: Forecast) -> Bool {
+  flow = expected.flow
+  size = @moves.size
+  denominator = flow.scale.value() * flow.starts.sum()
+  flow.balances(@moves)
+    and expected.visits.size == size
+    and expected.chances.size == @outcomes.all.size
+    and (every stage, visits in expected.visits {
+      visits.is_ratio(flow.visits(@moves, stage), denominator)
+    })
+    and (every at, chance in expected.chances {
+      chance.is_ratio(@reaching(flow, at, size), denominator)
+    })
+    and expected.trap_chance.is_ratio(@trapped(flow, size), denominator)
+    and expected.spent_outside_traps.is_ratio(
+      @spent(flow, size),
+      denominator * @chain.process.cost_scale.value(),
+    )
+    and expected.chances.sum(chance => chance.numerator.value()) == denominator
+}
 
 // Returns the forecast for a ticket that's drawn from `starts`, which has a count for each stage.
 pub fn Solution.forecast(self, starts: [Size]) -> Forecast {
   require starts.size == @chain.size(), starts.sum() > 0
-  claim result.flow.starts == starts and result.flow.balances(@moves)
-  claim result.visits.size == @chain.size() and result.chances.size == @outcomes.all.size
-
-  // Every figure is one of the checked visits, or a sum of them, over the same denominator.
-  spec denominator = result.flow.scale.value() * starts.sum()
-  claim every stage, visits in result.visits {
-    visits.is_ratio(result.flow.visits(@moves, stage), denominator)
-  }
-
-  claim every at, chance in result.chances {
-    chance.is_ratio(@reaching(result.flow, at, @chain.size()), denominator)
-  }
-
-  claim result.trap_chance.is_ratio(@trapped(result.flow, @chain.size()), denominator)
-  claim result.spent_outside_traps.is_ratio(
-    @spent(result.flow, @chain.size()),
-    denominator * @chain.process.cost_scale.value(),
-  )
-
-  // The chances of all endings and traps total exactly one.
-  claim result.chances.sum(chance => chance.numerator.value()) == denominator
+  claim @gives(result) and result.flow.starts == starts
 
   flow = @checked_flow(starts)
   whole = flow.scale.mul_int(starts.sum())

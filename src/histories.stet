@@ -16,56 +16,149 @@ pub fn Records.unfinished(self) -> Int {
 
 // Reads a histories file, which has the columns ticket and stage, and a row for each visit.
 pub fn read(contents: [u8], listed: Process) -> Records {
-  var positions = Map<Text, Size>()
-  for position, stage in listed.stages { positions[stage.name] = position }
-
-  var tickets = Map<Text, History>()
+  var tickets = Tickets(listed.stages)
   sheet.each_row(contents, ["ticket", "stage"], (line, cells) => {
-    ticket = cells[0]
-    name = cells[1]
-    if ticket.is_empty() { fail Problem { line, message: "the ticket is blank" } }
-    stage = positions.get(name)
-      else fail Problem { line, message: "stage \"{name}\" isn't in the stages file" }
-
-    if edit tickets.get(ticket) is some(history) {
-      latest = listed.stages[history[history.size - 1]]
-      if latest.kind is :ending { fail Problem { line, message: reopened(ticket, latest) } }
-      history.push(stage)
-    } else {
-      tickets[ticket] = [stage]
-    }
+    tickets.add_row(line, cells[0], cells[1])
   })
 
-  if tickets.is_empty() { fail Problem { line: none, message: "there are no tickets" } }
+  if tickets.by_id.is_empty() { fail Problem { line: none, message: "there are no tickets" } }
 
-  without_unvisited(listed, tickets.values())
+  without_unvisited(listed, tickets.by_id.values())
+}
+
+data Row { ticket: Text, stage: Size }
+
+// The rows that have been read so far, grouped by ticket.
+type Tickets {
+  stages: List<Stage>,
+  positions: Map<Text, Size>,
+  by_id: Map<Text, History> = Map(),
+  rows: ProofOnly<List<Row>> = proof_only([]),
+}
+  claim every name, at in @positions { at < @stages.size and @stages[at].name == name }
+  claim every stage in @stages { @positions.has(stage.name) }
+
+  // A ticket's history is its own rows, in their order, however they were mixed with others.
+  claim every ticket: Text {
+    match @by_id.get(ticket) {
+      some(history) => history == stages_of(@rows, ticket)
+      none => stages_of(@rows, ticket).is_empty()
+    }
+  }
+
+spec fn stages_of(rows: [Row], ticket: Str) -> [Size] {
+  rows.filter(row => row.ticket == ticket).map(row => row.stage)
+}
+
+fn Tickets.new(stages: [Stage]) -> Tickets {
+  claim result.stages == stages and result.rows.is_empty()
+
+  var positions = Map<Text, Size>()
+  for position, stage in stages { positions[stage.name] = position }
+  Tickets { stages, positions }
+}
+
+spec fn Tickets.has_ended(self, ticket: Str) -> Bool {
+  @by_id.get(ticket) is some(history)
+    and @stages.get(history[history.size - 1]) is some(latest)
+    and latest.kind is :ending
+}
+
+fn Tickets.add_row(edit self, line: Int, ticket: Str, name: Str) {
+  claim @stages == old @stages
+  claim succeeds
+    == (ticket != ""
+      and @stages.any(stage => stage.name == name)
+      and not (old self).has_ended(ticket))
+  claim if succeeds {
+    @rows.last() is some(row)
+      and @rows == old @rows + [row]
+      and row.ticket == ticket
+      and @stages[row.stage].name == name
+  }
+
+  if ticket.is_empty() { fail Problem { line, message: "the ticket is blank" } }
+  stage = @positions.get(name)
+    else fail Problem { line, message: "stage \"{name}\" isn't in the stages file" }
+
+  if edit @by_id.get(ticket) is some(history) {
+    latest = @stages[history[history.size - 1]]
+    if latest.kind is :ending { fail Problem { line, message: reopened(ticket, latest) } }
+    history.push(stage)
+  } else {
+    @by_id[ticket] = [stage]
+  }
+
+  @rows = proof_only(@rows + [Row { ticket, stage }])
 }
 
 fn reopened(ticket: Str, ending: Stage) -> Text {
   "ticket \"{ticket}\" goes on after \"{ending.name}\", but an ending is never left"
 }
 
+spec fn are_distinct(stages: [Stage]) -> Bool {
+  every later in 0..stages.size {
+    every earlier in 0..later { stages[earlier].name != stages[later].name }
+  }
+}
+
 fn without_unvisited(listed: Process, take histories: List<History>) -> Records {
+  // Each visit is still to the same stage, at the same cost, and no stage is split in two.
+  claim result.process.cost_scale == listed.cost_scale
+  claim if are_distinct(listed.stages) { are_distinct(result.process.stages) }
+  claim result.histories.size == (old histories).size
+  claim every ticket, before in old histories {
+    result.histories[ticket].size == before.size and every visit, stage in before {
+      result.process.stages[result.histories[ticket][visit]] == listed.stages[stage]
+    }
+  }
+
   var is_visited = List.filled(listed.stages.size, false)
   for history in histories {
     for stage in history { is_visited[stage] = true }
   }
 
-  var stages = List<Stage>(), unvisited = List<Text>(), new_positions = Map<Int, Size>()
+  var stages = List<Stage>(), unvisited = List<Text>(), new_positions = List<Size?>()
   for position, stage in listed.stages {
+    invariant new_positions.size == position
+    invariant every before, after in new_positions {
+      if after is some(at) { at < stages.size and stages[at] == listed.stages[before] }
+    }
+
+    invariant if are_distinct(listed.stages) {
+      are_distinct(stages) and every kept in stages {
+        every later in position..listed.stages.size { kept.name != listed.stages[later].name }
+      }
+    }
+
     if is_visited[position] or stage.kind is :ending {
-      new_positions[position] = stages.size
+      new_positions.push(stages.size)
       stages.push(stage)
     } else {
+      new_positions.push(none)
       unvisited.push(stage.name)
     }
   }
 
-  for edit history in histories {
-    for edit stage in history {
-      stage = new_positions.get(stage) else panic("it was visited")
+  for ticket, edit history in histories {
+    invariant every done in 0..ticket {
+      is_renumbered((old histories)[done], histories[done], new_positions)
     }
+
+    renumber(edit history, new_positions)
   }
 
   Records { process: Process { ..listed, stages }, histories, unvisited }
+}
+
+spec fn is_renumbered(before: [Size], after: [Size], new_positions: [Size?]) -> Bool {
+  after.size == before.size and every visit, stage in before {
+    stage < new_positions.size and new_positions[stage] == after[visit]
+  }
+}
+
+fn renumber(edit history: [Size], new_positions: [Size?]) {
+  claim is_renumbered(old history, history, new_positions)
+
+  for edit stage in history { stage = new_positions[stage] else panic("it was visited") }
 }
