@@ -1,6 +1,5 @@
 // The Markov chain that a set of histories describes. The chance of a move is its count, out of all
 // the moves that left the same stage.
-import graph
 import ./histories { History }
 import ./process { Process }
 
@@ -74,18 +73,10 @@ pub fn Chain.is_ending(self, stage: Size) -> Bool { @process.stages[stage].kind 
 // Returns how many moves were seen to leave the stage, including those that came straight back.
 pub fn Chain.departures(self, stage: Size) -> Int { @counts[stage].sum() }
 
-// Returns the moves that were seen at least once.
-pub fn Chain.graph(self) -> graph.Graph {
-  graph.Graph.of(@counts, (edit edges, counts) => {
-    for to, count in counts {
-      if count > 0 { edges.add(to) }
-    }
-  })
-}
-
-// Returns, for each stage, the first stage that it can both reach and be reached from. So stages
-// get the same answer if they're on a loop together.
-pub fn Chain.loops(self) -> List<Size> {
-  labels = @graph().strongly_connected_components().labels
-  labels.map(label => labels.find(label) else panic("a list has its own items"))
+// The move was seen, and a ticket can make it. An ending is never left.
+pub spec fn Chain.has_move(self, from: Int, to: Int) -> Bool {
+  0 <= from < @counts.size
+    and 0 <= to < @counts.size
+    and @counts[from][to] > 0
+    and @process.stages[from].kind is :work
 }

@@ -1,5 +1,6 @@
 // The places where a ticket can come to rest: the endings and the traps.
 import ./chain { Chain }
+import ./routes
 
 // A trap is a group of work stages that all lead to each other and to nowhere else. It may be one
 // stage with no move out at all. It's known by its first stage.
@@ -28,7 +29,7 @@ pub spec fn Outcomes.agree_with(self, chain: Chain) -> Bool {
 pub fn Outcomes.find(chain: Chain) -> Outcomes {
   claim result.agree_with(chain)
 
-  loops = chain.loops()
+  loops = routes.find_loops(chain)
   var has_way_out = List.filled(chain.size(), false)
   for from, counts in chain.counts {
     for to, count in counts {

@@ -5,6 +5,7 @@
 import ./chain { Chain }
 import ./forecast { Forecast, Solution }
 import ./fraction { Fraction }
+import ./routes
 
 pub data Step { from: Size, to: Size, removal: Removal }
 
@@ -89,15 +90,11 @@ pub fn find_steps(solution: Solution) -> List<Step> {
 // A move on a loop is rework if the ticket then can't get off the loop without visiting the stage
 // that it left, or an earlier one. That covers a move back, and also a detour that only leads back.
 fn rework_moves(chain: Chain) -> List<(Size, Size)> {
-  loops = chain.loops()
-  backward = chain.graph().reversed()
+  loops = routes.find_loops(chain)
   var moves = List<(Size, Size)>()
   for from, counts in chain.counts {
-    off_loop =
-      List.filled_by(chain.size(), stage => stage).filter(stage => loops[stage] != loops[from])
-
-    // allow(slow-guard): checking the starts takes less time than the search from them.
-    can_get_off = backward.reached_along(off_loop, (_, stage) => stage > from)
+    is_off_loop = loops.map(first => first != loops[from])
+    can_get_off = routes.find_leading(chain, is_off_loop, from + 1)
     for to, count in counts {
       if count > 0 and not can_get_off[to] { moves.push((from, to)) }
     }
