@@ -109,7 +109,7 @@ pub proof fn no_term_exceeds_the_sum(count: Int, term: fn(Int) -> Int) {
 }
 
 // A stage is visited if tickets start there, or if a visited stage has a move to it.
-proof fn visits_spread(flow: Flow, moves: [List<Size>], from: Int, to: Int) {
+pub proof fn visits_spread(flow: Flow, moves: [List<Size>], from: Int, to: Int) {
   require flow.balances(moves), 0 <= from < moves.size, 0 <= to < moves.size
   claim if flow.starting(to) > 0 or flow.along(moves, from, to) > 0 { flow.rate(to) > 0 }
 
@@ -154,4 +154,36 @@ pub proof fn stays_outside(flow: Flow, moves: [List<Size>], group: [Bool], from:
 
   visits_spread(flow, moves, from, to)
   if group[to] { nothing_joins(flow, moves, group, from, to) }
+}
+
+// If all tickets start in a closed group, then none stops outside it.
+pub proof fn none_stop_outside(flow: Flow, moves: [List<Size>], group: [Bool]) {
+  require flow.balances(moves), is_closed(moves, group)
+  require every stage, count in flow.starts { count == 0 or group[stage] }
+  claim every stage in 0..moves.size { group[stage] or flow.stopping(moves, stage) == 0 }
+
+  stages = range_list(0, moves.size)
+  everything = stages.map(_ => true)
+  closed_group_keeps_all(flow, moves, group)
+  closed_group_keeps_all(flow, moves, everything)
+  prove every stage in 0..moves.size { flow.joining(moves, stage, group) >= 0 }
+  sum_le(
+    stages,
+    stage => flow.joining(moves, stage, everything),
+    stage => flow.joining(moves, stage, group),
+  )
+  no_term_falls_short(
+    moves.size,
+    stage => only(group, stage, flow.stopping(moves, stage)),
+    stage => flow.stopping(moves, stage),
+  )
+}
+
+proof fn no_term_falls_short(count: Int, term: fn(Int) -> Int, limit: fn(Int) -> Int) {
+  require every at in 0..count { term(at) <= limit(at) }
+  require range_list(0, count).sum(term) >= range_list(0, count).sum(limit)
+  claim every at in 0..count { term(at) == limit(at) }
+
+  sums_cancel(range_list(0, count), at => limit(at) - term(at), term, limit, _ => 0)
+  no_term_exceeds_the_sum(count, at => limit(at) - term(at))
 }

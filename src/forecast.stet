@@ -3,10 +3,14 @@ part forecast_lemmas
 
 import big { Integer }
 import ./chain { Chain, is_square }
-import ./flow { Flow, all_tickets_stop, is_closed, no_term_exceeds_the_sum, stays_outside }
+import ./flow {
+  Flow, all_tickets_stop, is_closed, no_term_exceeds_the_sum, stays_outside, none_stop_outside,
+  visits_spread,
+}
 import ./fraction { Fraction }
 import ./matrix
-import ./outcomes { Outcomes }
+import ./outcomes { Outcomes, is_in_trap }
+import ./routes { reaches }
 
 // `moves` is the chain's counts without the moves inside traps, so tickets stop at every outcome.
 pub type Solution {
@@ -16,6 +20,7 @@ pub type Solution {
   inverse: matrix.Inverse,
 }
   claim @outcomes.agree_with(@chain) and is_square(@moves, @chain.size())
+  claim @outcomes.has_the_traps_of(@chain)
   claim every stage in 0..@chain.size() {
     is_cut_at_outcome(@chain, @outcomes, stage, @moves[stage])
   }

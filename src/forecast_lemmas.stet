@@ -71,3 +71,88 @@ proof fn route_stays_outside(
     stays_outside(flow, solution.moves, group, route[step - 1], route[step])
   }
 }
+
+spec fn can_visit(chain: Chain, starts: [Size], stage: Int) -> Bool {
+  any start in 0..starts.size { starts[start] > 0 and reaches(chain, start, stage) }
+}
+
+// A ticket is given a finite cost exactly if it can reach no trap.
+pub proof fn only_a_trap_rules_out_a_finite_cost(solution: Solution, expected: Forecast) {
+  require solution.gives(expected)
+  claim (expected.cost() is none) == any stage in 0..solution.chain.size() {
+    is_in_trap(solution.chain, stage) and can_visit(solution.chain, expected.flow.starts, stage)
+  }
+
+  flow = expected.flow
+  size = solution.chain.size()
+  reachable_stages_are_visited(solution, flow)
+  unreachable_traps_are_unvisited(solution, flow)
+  prove every stage in 0..size {
+    solution.outcomes.has_trap_at(stage) == is_in_trap(solution.chain, stage)
+  }
+
+  no_term_exceeds_the_sum(size, stage => {
+    if solution.outcomes.has_trap_at(stage) { flow.visits(solution.moves, stage) } else { 0 }
+  })
+
+  prove (solution.trapped(flow, size) == 0) == traps_are_unvisited(solution, flow)
+}
+
+proof fn reachable_stages_are_visited(solution: Solution, flow: Flow) {
+  require flow.balances(solution.moves)
+  claim if traps_are_unvisited(solution, flow) {
+    every stage in 0..solution.chain.size() {
+      if can_visit(solution.chain, flow.starts, stage) { flow.rate(stage) > 0 }
+    }
+  }
+
+  chain = solution.chain
+  if traps_are_unvisited(solution, flow) {
+    prove every from in 0..chain.size() {
+      every to in 0..chain.size() {
+        if flow.rate(from) > 0 and chain.has_move(from, to) { flow.rate(to) > 0 }
+      }
+    } by {
+      visits_spread(flow, solution.moves, from, to)
+    }
+
+    prove every start in 0..chain.size() {
+      every stage in 0..chain.size() {
+        if flow.starts[start] > 0 and reaches(chain, start, stage) { flow.rate(stage) > 0 }
+      }
+    } by {
+      visits_spread(flow, solution.moves, start, start)
+      routes.holds_along(chain, start, stage, 0, at => flow.rate(at) > 0)
+    }
+  }
+}
+
+proof fn unreachable_traps_are_unvisited(solution: Solution, flow: Flow) {
+  require flow.balances(solution.moves)
+  claim every stage in 0..solution.chain.size() {
+    if solution.outcomes.has_trap_at(stage) {
+      can_visit(solution.chain, flow.starts, stage) or flow.rate(stage) == 0
+    }
+  }
+
+  chain = solution.chain
+  group = range_list(0, chain.size()).map(stage => can_visit(chain, flow.starts, stage))
+  prove every stage, count in flow.starts { count == 0 or group[stage] } by {
+    routes.leads_to_itself(chain, stage, 0)
+  }
+
+  prove every from in 0..chain.size() {
+    every to in 0..chain.size() {
+      if group[from] and solution.moves[from][to] > 0 { group[to] }
+    }
+  } by {
+    prove chain.has_move(from, to)
+    prove every start in 0..chain.size() {
+      if reaches(chain, start, from) { reaches(chain, start, to) }
+    } by {
+      routes.a_route_goes_on(chain, start, from, to)
+    }
+  }
+
+  none_stop_outside(flow, solution.moves, group)
+}

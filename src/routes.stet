@@ -103,6 +103,22 @@ pub proof fn routes_join(chain: Chain, from: Int, via: Int, to: Int) {
   holds_along(chain, from, via, 0, stage => not reaches(chain, stage, to))
 }
 
+pub proof fn a_route_goes_on(chain: Chain, from: Int, via: Int, to: Int) {
+  require reaches(chain, from, via), chain.has_move(via, to)
+  claim reaches(chain, from, to)
+
+  leads_to_itself(chain, to, 0)
+  leads_through(chain, via, to, to, 0)
+  routes_join(chain, from, via, to)
+}
+
+pub proof fn an_ending_is_never_left(chain: Chain, stage: Size, to: Int) {
+  require stage < chain.size()
+  claim if chain.is_ending(stage) and reaches(chain, stage, to) { to == stage }
+
+  if chain.is_ending(stage) { holds_along(chain, stage, to, 0, at => at == stage) }
+}
+
 pub spec fn leads_to_any(chain: Chain, from: Int, is_goal: [Bool], lowest: Int) -> Bool {
   any goal in 0..is_goal.size { is_goal[goal] and leads(chain, from, goal, lowest) }
 }
@@ -195,15 +211,17 @@ pub spec fn share_a_loop(chain: Chain, one: Int, other: Int) -> Bool {
   reaches(chain, one, other) and reaches(chain, other, one)
 }
 
-// Returns, for each stage, the first stage that it can both reach and be reached from.
-pub fn find_loops(chain: Chain) -> List<Size> {
-  claim result.size == chain.size()
-  claim every stage, first in result { first <= stage and result[first] == first }
-  claim every one in 0..chain.size() {
-    every other in 0..chain.size() {
-      (result[one] == result[other]) == share_a_loop(chain, one, other)
+// `firsts` has, for each stage, the first stage that it can both reach and be reached from.
+pub spec fn are_loops(chain: Chain, firsts: [Size]) -> Bool {
+  firsts.size == chain.size() and every stage, first in firsts {
+    first <= stage and firsts[first] == first and every other in 0..firsts.size {
+      (firsts[other] == first) == share_a_loop(chain, stage, other)
     }
   }
+}
+
+pub fn find_loops(chain: Chain) -> List<Size> {
+  claim are_loops(chain, result)
 
   size = chain.size()
   var leading_to = List<List<Bool>>()
