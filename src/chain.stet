@@ -58,7 +58,18 @@ fn count_moves(edit counts: List<List<Size>>, history: History) {
   for step in 1..history.size { counts[history[step - 1]][history[step]] += 1 }
 }
 
+// This chain is the original, except that it never makes one move.
+pub spec fn Chain.lacks_only(self, original: Chain, from: Int, to: Int) -> Bool {
+  @process == original.process and @starts == original.starts and every source, row in @counts {
+    every target, count in row {
+      count == if source == from and target == to { 0 } else { original.counts[source][target] }
+    }
+  }
+}
+
 pub fn Chain.without_move(self, from: Size, to: Size) -> Chain {
+  claim result.lacks_only(self, from, to)
+
   var changed = self
   changed.counts[from][to] = 0
   changed

@@ -47,7 +47,16 @@ pub fn Fraction.add(self, other: Fraction) -> Fraction {
   Fraction(numerator, @denominator.mul(other.denominator))
 }
 
+pub spec fn Fraction.is_difference(self, left: Fraction, right: Fraction) -> Bool {
+  top = left.numerator.value() * right.denominator.value()
+    - right.numerator.value() * left.denominator.value()
+  bottom = left.denominator.value() * right.denominator.value()
+  @numerator.value() * bottom == top * @denominator.value()
+}
+
 pub fn Fraction.sub(self, other: Fraction) -> Fraction {
+  claim result.is_difference(self, other)
+
   @add(Fraction(other.numerator.neg(), other.denominator))
 }
 

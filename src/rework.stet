@@ -5,7 +5,8 @@
 import ./chain { Chain }
 import ./forecast { Forecast, Solution }
 import ./fraction { Fraction }
-import ./routes
+import ./outcomes { is_in_trap }
+import ./routes { leads, share_a_loop }
 
 pub data Step { from: Size, to: Size, removal: Removal }
 
@@ -22,6 +23,29 @@ pub data Choice { step: Step, saving: Fraction }
 
 // Returns none if no removal saves anything.
 pub fn advise(solution: Solution, steps: [Step]) -> Advice? {
+  claim match result {
+    some(advice) => advice.best.is_best_of(steps)
+    none => save_nothing(steps)
+  }
+
+  // What's shown without the step is for the chain that lacks just that move. It saves what was
+  // promised, and traps no more tickets.
+  claim if result is some(advice) {
+    any changed: Solution {
+      changed.chain.lacks_only(solution.chain, advice.best.step.from, advice.best.step.to)
+        and changed.outcomes == solution.outcomes
+        and changed.gives(advice.after)
+        and advice.after.flow.starts == solution.chain.starts
+    }
+  }
+
+  claim if result is some(advice) and solution.for_new_ticket() returns today {
+    advice.after.trap_chance.is_at_most(today.trap_chance)
+      and advice.best.saving.is_difference(
+        today.spent_outside_traps, advice.after.spent_outside_traps,
+      )
+  }
+
   best = try best_choice(steps)
 
   // Solving the changed chain from scratch also checks the formula that the saving came from.
@@ -43,15 +67,23 @@ pub fn advise(solution: Solution, steps: [Step]) -> Advice? {
   Advice { best, after, ties }
 }
 
+pub spec fn Choice.is_best_of(self, steps: [Step]) -> Bool {
+  @saving.numerator.value() > 0
+    and steps.has(@step)
+    and @step.removal == :saves(@saving)
+    and every step in steps { step.saves_at_most(@saving) }
+}
+
+pub spec fn save_nothing(steps: [Step]) -> Bool {
+  every step in steps {
+    if step.removal is :saves(saving) { saving.numerator.value() <= 0 }
+  }
+}
+
 fn best_choice(steps: [Step]) -> Choice? {
   claim match result {
-    some(best) => best.saving.sign() > 0
-      and steps.has(best.step)
-      and best.step.removal == :saves(best.saving)
-      and every step in steps { step.saves_at_most(best.saving) }
-    none => every step in steps {
-      if step.removal is :saves(saving) { saving.sign() <= 0 }
-    }
+    some(best) => best.is_best_of(steps)
+    none => save_nothing(steps)
   }
 
   var best: Choice? = none
@@ -73,29 +105,60 @@ spec fn Step.saves_at_most(self, limit: Fraction) -> Bool {
   if @removal is :saves(saving) { saving.is_at_most(limit) } else { true }
 }
 
-// Returns the rework steps outside traps, in the order of their stages.
+// A move on a loop is rework if the ticket then can't get off the loop without visiting the stage
+// that it left, or an earlier one. That covers a move back, and also a detour that only leads back.
+pub spec fn is_rework(chain: Chain, from: Int, to: Int) -> Bool {
+  opaque
+  chain.has_move(from, to) and not is_in_trap(chain, from) and every stage in 0..chain.size() {
+    if leads(chain, to, stage, from + 1) { share_a_loop(chain, from, stage) }
+  }
+}
+
+// Returns the rework steps, in the order of their stages.
 pub fn find_steps(solution: Solution) -> List<Step> {
+  claim every step in result { is_rework(solution.chain, step.from, step.to) }
+  claim every from in 0..solution.chain.size() {
+    every to in 0..solution.chain.size() {
+      if is_rework(solution.chain, from, to) {
+        any step in result { step.from == from and step.to == to }
+      }
+    }
+  }
+
   chain = solution.chain
   from_stage = List.filled_by(chain.size(), stage => solution.from_stage(stage))
   new_ticket = solution.for_new_ticket()
-  var steps = List<Step>()
-  for (from, to) in rework_moves(chain) {
-    if solution.outcomes.is_trapped(from) { continue }
-    steps.push(Step { from, to, removal: try_removing(chain, from, to, from_stage, new_ticket) })
-  }
-
-  steps
+  rework_moves(solution).map(((from, to)) => {
+    Step { from, to, removal: try_removing(chain, from, to, from_stage, new_ticket) }
+  })
 }
 
-// A move on a loop is rework if the ticket then can't get off the loop without visiting the stage
-// that it left, or an earlier one. That covers a move back, and also a detour that only leads back.
-fn rework_moves(chain: Chain) -> List<(Size, Size)> {
+fn rework_moves(solution: Solution) -> List<(Size, Size)> {
+  claim every move: (Size, Size) {
+    result.has(move) == is_rework(solution.chain, move.0, move.1)
+  }
+
+  chain = solution.chain
   loops = routes.find_loops(chain)
   var moves = List<(Size, Size)>()
   for from, counts in chain.counts {
+    invariant every move: (Size, Size) {
+      moves.has(move) == (move.0 < from and is_rework(chain, move.0, move.1))
+    }
+
+    prove solution.outcomes.has_trap_at(from) == is_in_trap(chain, from)
+    if not solution.outcomes.is_passing(from) { continue }
     is_off_loop = loops.map(first => first != loops[from])
     can_get_off = routes.find_leading(chain, is_off_loop, from + 1)
+    prove every stage, is_off in is_off_loop { is_off == not share_a_loop(chain, from, stage) }
     for to, count in counts {
+      invariant every move: (Size, Size) {
+        moves.has(move)
+          == ((move.0 < from or (move.0 == from and move.1 < to))
+            and is_rework(chain, move.0, move.1))
+      }
+
+      prove is_rework(chain, from, to) == (count > 0 and not can_get_off[to])
       if count > 0 and not can_get_off[to] { moves.push((from, to)) }
     }
   }
