@@ -4,7 +4,8 @@ part forecast_lemmas
 import big { Integer }
 import ./chain { Chain, is_square }
 import ./flow {
-  Flow, all_tickets_stop, is_closed, no_term_exceeds_the_sum, stays_outside, none_stop_outside,
+  Flow, all_tickets_stop, difference, positive_rates_circulate, surplus, surplus_is_linear,
+  surplus_is_the_starts, is_closed, no_term_exceeds_the_sum, stays_outside, none_stop_outside,
   visits_spread,
 }
 import ./fraction { Fraction }

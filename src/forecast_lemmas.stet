@@ -1,5 +1,4 @@
-// The rule about traps. It's stated in terms of the observed moves, so it doesn't rely on the code
-// that finds the traps.
+// What holds of every forecast: when its cost is finite, and that no other answer would do.
 part of forecast
 
 spec fn has_no_way_out(chain: Chain, group: [Bool]) -> Bool {
@@ -155,4 +154,73 @@ proof fn unreachable_traps_are_unvisited(solution: Solution, flow: Flow) {
   }
 
   none_stop_outside(flow, solution.moves, group)
+}
+
+// The balance equations have only one answer, so the one that passes the check is the true one.
+pub proof fn the_answer_is_unique(solution: Solution, one: Flow, other: Flow) {
+  require one.balances(solution.moves), other.balances(solution.moves), one.starts == other.starts
+  claim every stage in 0..solution.chain.size() {
+    other.scale.value() * one.rate(stage) == one.scale.value() * other.rate(stage)
+  }
+
+  gap = difference(other.scale.value(), one.values(), one.scale.value(), other.values())
+  prove every stage in 0..gap.size { surplus(solution.moves, gap, stage) == 0 } by {
+    surplus_is_the_starts(one, solution.moves, stage)
+    surplus_is_the_starts(other, solution.moves, stage)
+    surplus_is_linear(
+      solution.moves,
+      other.scale.value(),
+      one.values(),
+      one.scale.value(),
+      other.values(),
+      stage,
+    )
+  }
+
+  prove every stage in 0..gap.size {
+    other.scale.value() * one.rate(stage) == one.scale.value() * other.rate(stage)
+  } by {
+    no_starts_no_visits(solution, gap, stage)
+  }
+}
+
+proof fn no_starts_no_visits(solution: Solution, rates: [Int], stage: Int) {
+  require rates.size == solution.moves.size, 0 <= stage < rates.size
+  require every at in 0..rates.size { surplus(solution.moves, rates, at) == 0 }
+  claim rates[stage] == 0
+
+  negated = difference(0, rates, 1, rates)
+  prove every at in 0..rates.size { surplus(solution.moves, negated, at) == 0 } by {
+    surplus_is_linear(solution.moves, 0, rates, 1, rates, at)
+  }
+
+  nothing_circulates(solution, rates, stage)
+  nothing_circulates(solution, negated, stage)
+}
+
+// A positive rate would spread as far as an outcome, where tickets stop.
+proof fn nothing_circulates(solution: Solution, rates: [Int], stage: Int) {
+  require rates.size == solution.moves.size, 0 <= stage < rates.size
+  require every at in 0..rates.size { surplus(solution.moves, rates, at) == 0 }
+  claim rates[stage] <= 0
+
+  chain = solution.chain
+  prove every from in 0..rates.size {
+    every to in 0..rates.size {
+      if rates[from] > 0 and chain.has_move(from, to) { rates[to] > 0 }
+    }
+  } by {
+    positive_rates_circulate(solution.moves, rates, from, to)
+  }
+
+  prove every last in 0..rates.size {
+    if rates[stage] > 0 and reaches(chain, stage, last) {
+      not chain.is_ending(last) and not is_in_trap(chain, last)
+    }
+  } by {
+    routes.holds_along(chain, stage, last, 0, at => (rates.get(at) else 0) > 0)
+    positive_rates_circulate(solution.moves, rates, last, last)
+  }
+
+  outcomes.an_outcome_is_in_reach(chain, stage)
 }

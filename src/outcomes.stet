@@ -192,3 +192,47 @@ pub fn Outcomes.members(self, at: Size) -> List<Size> {
 
   members
 }
+
+// Every stage leads to an ending or a trap.
+pub proof fn an_outcome_is_in_reach(chain: Chain, stage: Int) {
+  require 0 <= stage < chain.size()
+  decreases count_reached(chain, stage, chain.size())
+  claim any last in 0..chain.size() {
+    reaches(chain, stage, last) and (chain.is_ending(last) or is_in_trap(chain, last))
+  }
+
+  leads_to_itself(chain, stage, 0)
+  prove every next in 0..chain.size() {
+    if reaches(chain, stage, next) and not reaches(chain, next, stage) {
+      any last in 0..chain.size() {
+        reaches(chain, stage, last) and (chain.is_ending(last) or is_in_trap(chain, last))
+      }
+    }
+  } by {
+    prove every last in 0..chain.size() {
+      if reaches(chain, next, last) { reaches(chain, stage, last) }
+    } by {
+      routes_join(chain, stage, next, last)
+    }
+
+    fewer_are_reached(chain, stage, next, chain.size())
+    an_outcome_is_in_reach(chain, next)
+  }
+}
+
+spec fn count_reached(chain: Chain, from: Int, count: Int) -> Int {
+  range_list(0, count).count(to => reaches(chain, from, to))
+}
+
+proof fn fewer_are_reached(chain: Chain, stage: Int, next: Int, count: Int) {
+  require stage >= 0, count >= 0, reaches(chain, stage, stage), not reaches(chain, next, stage)
+  require every last in 0..count {
+    if reaches(chain, next, last) { reaches(chain, stage, last) }
+  }
+
+  decreases count
+  claim count_reached(chain, next, count) + (if stage < count { 1 } else { 0 })
+    <= count_reached(chain, stage, count)
+
+  if count > 0 { fewer_are_reached(chain, stage, next, count - 1) }
+}

@@ -1,0 +1,152 @@
+// The balance equations are linear. These lemmas add and subtract answers, so rates may be
+// negative.
+part of flow
+
+pub spec fn Flow.values(self) -> [Int] { @rates.map(rate => rate.value()) }
+
+spec fn item(numbers: [Int], at: Int) -> Int { numbers.get(at) else 0 }
+
+pub spec fn weighted(rates: [Int], weights: [Int]) -> Int {
+  range_list(0, rates.size).sum(stage => item(rates, stage) * item(weights, stage))
+}
+
+spec fn column(moves: [List<Size>], to: Int) -> [Int] {
+  range_list(0, moves.size).map(from => counted(moves, from, to))
+}
+
+// A stage's visits, less those that moves bring.
+pub spec fn surplus(moves: [List<Size>], rates: [Int], stage: Int) -> Int {
+  item(rates, stage) * max(leaving(moves, stage), 1) - weighted(rates, column(moves, stage))
+}
+
+pub proof fn surplus_is_the_starts(flow: Flow, moves: [List<Size>], stage: Int) {
+  require flow.balances(moves), 0 <= stage < moves.size
+  claim surplus(moves, flow.values(), stage) == flow.scale.value() * flow.starts[stage]
+
+  sum_same(
+    range_list(0, moves.size),
+    from => item(flow.values(), from) * item(column(moves, stage), from),
+    from => flow.along(moves, from, stage),
+  )
+}
+
+// `a` times each of `left`, less `b` times each of `right`.
+pub spec fn difference(a: Int, left: [Int], b: Int, right: [Int]) -> [Int] {
+  claim result.size == left.size
+
+  range_list(0, left.size).map(stage => a * item(left, stage) - b * item(right, stage))
+}
+
+pub proof fn weighted_is_linear(a: Int, left: [Int], b: Int, right: [Int], weights: [Int]) {
+  require left.size == right.size
+  claim weighted(difference(a, left, b, right), weights)
+    == a * weighted(left, weights) - b * weighted(right, weights)
+
+  stages = range_list(0, left.size)
+  sum_scaled(
+    stages,
+    a,
+    at => item(left, at) * item(weights, at),
+    at => a * item(left, at) * item(weights, at),
+  )
+  sum_scaled(
+    stages,
+    b,
+    at => item(right, at) * item(weights, at),
+    at => b * item(right, at) * item(weights, at),
+  )
+  sums_cancel(
+    stages,
+    at => item(difference(a, left, b, right), at) * item(weights, at),
+    at => b * item(right, at) * item(weights, at),
+    at => a * item(left, at) * item(weights, at),
+    _ => 0,
+  )
+}
+
+pub proof fn surplus_is_linear(
+  moves: [List<Size>],
+  a: Int,
+  left: [Int],
+  b: Int,
+  right: [Int],
+  stage: Int,
+) {
+  require left.size == right.size, 0 <= stage < left.size
+  claim surplus(moves, difference(a, left, b, right), stage)
+    == a * surplus(moves, left, stage) - b * surplus(moves, right, stage)
+
+  weighted_is_linear(a, left, b, right, column(moves, stage))
+}
+
+// Every move that leaves a stage arrives at one.
+proof fn moves_all_arrive(moves: [List<Size>], rates: [Int]) {
+  require is_square(moves, rates.size)
+  claim range_list(0, moves.size).sum(to => weighted(rates, column(moves, to)))
+    == range_list(0, moves.size).sum(from => item(rates, from) * leaving(moves, from))
+
+  stages = range_list(0, moves.size)
+  prove every from in 0..moves.size {
+    item(rates, from) * leaving(moves, from)
+      == stages.sum(to => item(rates, from) * item(column(moves, to), from))
+  } by {
+    sum_by_index(moves[from])
+    sum_scaled(
+      stages,
+      item(rates, from),
+      to => moves[from][to],
+      to => item(rates, from) * item(column(moves, to), from),
+    )
+  }
+
+  sum_by_rows_or_columns(
+    stages,
+    stages,
+    (from, to) => item(rates, from) * item(column(moves, to), from),
+    from => item(rates, from) * leaving(moves, from),
+    to => weighted(rates, column(moves, to)),
+  )
+}
+
+// If rates balance with no starts, the positive ones go round for ever: nothing stops at their
+// stages, and no move leaves them.
+pub proof fn positive_rates_circulate(moves: [List<Size>], rates: [Int], from: Int, to: Int) {
+  require is_square(moves, rates.size),
+    every stage in 0..moves.size { surplus(moves, rates, stage) == 0 }
+  require 0 <= from < moves.size, 0 <= to < moves.size, rates[from] > 0
+  claim moves[from].sum() > 0 and (moves[from][to] == 0 or rates[to] > 0)
+
+  // Dropping the negative rates can only add arrivals, but in total there are no more than leave.
+  positive = rates.map(rate => max(rate, 0))
+  prove every stage in 0..moves.size {
+    item(positive, stage) * max(leaving(moves, stage), 1)
+      <= weighted(positive, column(moves, stage))
+  } by {
+    positive_part_weighs_more(rates, positive, column(moves, stage))
+  }
+
+  moves_all_arrive(moves, positive)
+  no_term_falls_short(
+    moves.size,
+    stage => item(positive, stage) * leaving(moves, stage),
+    stage => weighted(positive, column(moves, stage)),
+  )
+  positive_part_weighs_more(rates, positive, column(moves, to))
+  prove item(positive, from) * item(column(moves, to), from)
+    <= item(positive, to) * leaving(moves, to)
+}
+
+proof fn positive_part_weighs_more(rates: [Int], positive: [Int], weights: [Int]) {
+  require positive == rates.map(rate => max(rate, 0)), every weight in weights { weight >= 0 }
+  claim weighted(positive, weights) >= max(weighted(rates, weights), 0)
+  claim every at in 0..rates.size {
+    item(positive, at) * item(weights, at) <= weighted(positive, weights)
+  }
+
+  sum_le(
+    range_list(0, rates.size),
+    at => item(rates, at) * item(weights, at),
+    at => item(positive, at) * item(weights, at),
+  )
+  no_term_exceeds_the_sum(rates.size, at => item(positive, at) * item(weights, at))
+}
