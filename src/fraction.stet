@@ -60,16 +60,6 @@ pub fn Fraction.sub(self, other: Fraction) -> Fraction {
   @add(Fraction(other.numerator.neg(), other.denominator))
 }
 
-pub fn Fraction.mul(self, other: Fraction) -> Fraction {
-  Fraction(@numerator.mul(other.numerator), @denominator.mul(other.denominator))
-}
-
-pub fn Fraction.div(self, divisor: Fraction) -> Fraction {
-  require divisor.sign() > 0
-
-  @mul(Fraction(divisor.denominator, divisor.numerator))
-}
-
 // Writes the fraction in lowest terms, as in "3/4", or "2" if it's whole.
 pub fn Fraction.exact(self) -> Text {
   common = @numerator.magnitude.gcd(@denominator.magnitude).to_integer()

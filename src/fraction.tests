@@ -33,8 +33,4 @@ test "arithmetic agrees with small whole numbers" (a: i8, b: u8, c: i8, d: u8) {
   (left, right) = (Fraction.of(p, q), Fraction.of(r, s))
   expect left.add(right).exact() == Fraction.of(p * s + r * q, q * s).exact()
   expect left.sub(right).exact() == Fraction.of(p * s - r * q, q * s).exact()
-  expect left.mul(right).exact() == Fraction.of(p * r, q * s).exact()
-  if r > 0 {
-    expect left.div(right).exact() == Fraction.of(p * s, q * r).exact()
-  }
 }

@@ -177,16 +177,25 @@ fn try_removing(
 ) -> Removal {
   source = from_stage[from]
   target = from_stage[to]
-  chance = Fraction.of(chain.counts[from][to], chain.departures(from))
+  count = chain.counts[from][to]
+  scale = new_ticket.flow.scale
 
-  // This is the new equations' determinant over the old one, so it's zero if they have no solution.
-  shrinkage = Fraction.of(1, 1).sub(chance.mul(source.visits[from].sub(target.visits[from])))
-  if shrinkage.sign() == 0 { return :leaves_no_way_out }
+  // This is the new equations' determinant, so it's zero if they have no solution.
+  determinant = scale.sub(source.flow.rates[from].sub(target.flow.rates[from]).mul_int(count))
+  if determinant.sign() == 0 { return :leaves_no_way_out }
 
   // If the step leads away from traps, the moves that take its place lead toward them.
   if target.trap_chance.compare(source.trap_chance) < 0 { return :traps_more }
 
-  visit_cost = Fraction(chain.process.stages[from].cost, chain.process.cost_scale)
-  extra_cost = target.spent_outside_traps.sub(source.spent_outside_traps).add(visit_cost)
-  :saves(new_ticket.visits[from].mul(chance).mul(extra_cost).div(shrinkage))
+  // The forecasts from single stages share their denominators.
+  visit_cost = chain.process.stages[from].cost.mul(scale)
+  extra_cost =
+    target.spent_outside_traps.numerator.sub(source.spent_outside_traps.numerator).add(visit_cost)
+  times_taken = new_ticket.flow.rates[from].mul_int(count)
+  :saves(
+    Fraction(
+      times_taken.mul(extra_cost),
+      determinant.mul(new_ticket.spent_outside_traps.denominator),
+    )
+  )
 }
