@@ -16,6 +16,7 @@ spec fn column(moves: [List<Size>], to: Int) -> [Int] {
 
 // A stage's visits, less those that moves bring.
 pub spec fn surplus(moves: [List<Size>], rates: [Int], stage: Int) -> Int {
+  opaque
   item(rates, stage) * max(leaving(moves, stage), 1) - weighted(rates, column(moves, stage))
 }
 
@@ -149,4 +150,79 @@ proof fn positive_part_weighs_more(rates: [Int], positive: [Int], weights: [Int]
     at => item(positive, at) * item(weights, at),
   )
   no_term_exceeds_the_sum(rates.size, at => item(positive, at) * item(weights, at))
+}
+
+// `changed` is `moves` with one count set to zero.
+pub spec fn is_without(changed: [List<Size>], moves: [List<Size>], from: Int, to: Int) -> Bool {
+  is_square(moves, moves.size)
+    and is_square(changed, moves.size)
+    and 0 <= from < moves.size
+    and 0 <= to < moves.size
+    and every source in 0..moves.size {
+      every target in 0..moves.size {
+        changed[source][target]
+          == if source == from and target == to { 0 } else { moves[source][target] }
+      }
+    }
+}
+
+pub proof fn fewer_leave(
+  changed: [List<Size>],
+  moves: [List<Size>],
+  from: Int,
+  to: Int,
+  stage: Int,
+) {
+  require is_without(changed, moves, from, to), 0 <= stage < moves.size
+  claim changed[stage].sum() == moves[stage].sum() - if stage == from { moves[from][to] } else { 0 }
+
+  sum_by_index(moves[stage])
+  sum_by_index(changed[stage])
+  sum_differs_at(range_list(0, moves.size), to, at => moves[stage][at], at => changed[stage][at])
+}
+
+// To the old equations, it's as if the move were still made, and each time taken back.
+pub proof fn surplus_with_the_move(
+  changed: [List<Size>],
+  moves: [List<Size>],
+  from: Int,
+  to: Int,
+  rates: [Int],
+  stage: Int,
+) {
+  require is_without(changed, moves, from, to), changed[from].sum() > 0
+  require rates.size == moves.size, 0 <= stage < moves.size
+
+  spec taken = rates[from] * moves[from][to]
+  claim surplus(moves, rates, stage)
+    == surplus(changed, rates, stage)
+      + (if stage == from { taken } else { 0 })
+      - (if stage == to { taken } else { 0 })
+
+  prove item(rates, stage) * max(leaving(moves, stage), 1)
+      == item(rates, stage) * max(leaving(changed, stage), 1)
+        + (if stage == from { taken } else { 0 }) by {
+    fewer_leave(changed, moves, from, to, stage)
+    cases stage == from
+  }
+
+  prove weighted(rates, column(moves, stage))
+      == weighted(rates, column(changed, stage)) + (if stage == to { taken } else { 0 }) by {
+    prove item(rates, from) * item(column(moves, stage), from)
+      == item(rates, from) * item(column(changed, stage), from)
+        + (if stage == to { taken } else { 0 })
+    sum_differs_at(
+      range_list(0, moves.size),
+      from,
+      at => item(rates, at) * item(column(moves, stage), at),
+      at => item(rates, at) * item(column(changed, stage), at),
+    )
+  }
+}
+
+pub proof fn weighted_adds_up(rates: [Int], weights: [Int], term: fn(Int) -> Int) {
+  require weights.size == rates.size, every at, rate in rates { term(at) == rate * weights[at] }
+  claim weighted(rates, weights) == range_list(0, rates.size).sum(term)
+
+  sum_same(range_list(0, rates.size), at => item(rates, at) * item(weights, at), term)
 }

@@ -1,12 +1,13 @@
 // Solves a chain for the chance of each outcome, the expected visits and the expected cost.
-part forecast_lemmas
+part forecast_lemmas, forecast_removal
 
 import big { Integer }
 import ./chain { Chain, is_square }
 import ./flow {
-  Flow, all_tickets_stop, difference, positive_rates_circulate, surplus, surplus_is_linear,
-  surplus_is_the_starts, is_closed, no_term_exceeds_the_sum, stays_outside, none_stop_outside,
-  visits_spread,
+  Flow, all_tickets_stop, is_without, fewer_leave, surplus_with_the_move, weighted,
+  weighted_adds_up, weighted_is_linear, difference, positive_rates_circulate, surplus,
+  surplus_is_linear, surplus_is_the_starts, is_closed, no_term_exceeds_the_sum, stays_outside,
+  none_stop_outside, visits_spread,
 }
 import ./fraction { Fraction }
 import ./matrix
@@ -95,6 +96,7 @@ pub spec fn Solution.gives(self, expected: Forecast) -> Bool {
   size = @moves.size
   denominator = flow.scale.value() * flow.starts.sum()
   flow.balances(@moves)
+    and flow.scale == @inverse.determinant
     and expected.visits.size == size
     and expected.chances.size == @outcomes.all.size
     and (every stage, visits in expected.visits {
@@ -139,13 +141,25 @@ pub fn Solution.forecast(self, starts: [Size]) -> Forecast {
   }
 
   proof all_tickets_stop(flow, @moves)
+  fractions = chances.map(chance => Fraction(chance, whole))
+  prove chances.sum(chance => chance.value()) == whole.value()
+  proof numerators_add_up(fractions, chances)
   Forecast {
     flow,
-    chances: chances.map(chance => Fraction(chance, whole)),
+    chances: fractions,
     visits,
     trap_chance: Fraction(trapped, whole),
     spent_outside_traps: Fraction(spent, whole.mul(@chain.process.cost_scale)),
   }
+}
+
+proof fn numerators_add_up(fractions: [Fraction], numerators: [Integer]) {
+  require fractions.size == numerators.size,
+    every at, each in fractions { each.numerator == numerators[at] }
+  decreases fractions.size
+  claim fractions.sum(each => each.numerator.value()) == numerators.sum(each => each.value())
+
+  if fractions.size > 0 { numerators_add_up(fractions[1..], numerators[1..]) }
 }
 
 // These add up the visits to the first `count` stages: for one outcome, for all traps, and as a
@@ -161,24 +175,29 @@ spec fn Solution.reaching(self, flow: Flow, outcome: Int, count: Int) -> Int {
 }
 
 spec fn Solution.trapped(self, flow: Flow, count: Int) -> Int {
-  range_list(0, count)
-    .sum(stage => if @outcomes.has_trap_at(stage) { flow.visits(@moves, stage) } else { 0 })
+  range_list(0, count).sum(stage => @trapped_at(flow, stage))
 }
 
 spec fn Solution.spent(self, flow: Flow, count: Int) -> Int {
-  range_list(0, count).sum(stage => {
-    if @chain.process.stages.get(stage) is some(listed) and not @outcomes.has_trap_at(stage) {
-      flow.visits(@moves, stage) * listed.cost.value()
-    } else {
-      0
-    }
-  })
+  range_list(0, count).sum(stage => @spent_at(flow, stage))
+}
+
+spec fn Solution.trapped_at(self, flow: Flow, stage: Int) -> Int {
+  if @outcomes.has_trap_at(stage) { flow.visits(@moves, stage) } else { 0 }
+}
+
+spec fn Solution.spent_at(self, flow: Flow, stage: Int) -> Int {
+  if @chain.process.stages.get(stage) is some(listed) and not @outcomes.has_trap_at(stage) {
+    flow.visits(@moves, stage) * listed.cost.value()
+  } else {
+    0
+  }
 }
 
 // Nothing is proved about the inverse, so each answer that comes from it is checked.
 fn Solution.checked_flow(self, starts: [Size]) -> Flow {
   require starts.size == @chain.size()
-  claim result.starts == starts and result.balances(@moves)
+  claim result.starts == starts and result.scale == @inverse.determinant and result.balances(@moves)
 
   var rates = List.filled(starts.size, Integer.from_int(0))
   for start, count in starts {

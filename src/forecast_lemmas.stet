@@ -32,9 +32,7 @@ pub proof fn no_way_out_has_no_finite_cost(
   if solution.forecast(starts) returns expected {
     flow = expected.flow
     size = solution.chain.size()
-    no_term_exceeds_the_sum(size, stage => {
-      if solution.outcomes.has_trap_at(stage) { flow.visits(solution.moves, stage) } else { 0 }
-    })
+    no_term_exceeds_the_sum(size, stage => solution.trapped_at(flow, stage))
 
     if solution.trapped(flow, size) == 0 {
       // With no trap visited, the route could never have entered the group.
@@ -90,9 +88,7 @@ pub proof fn only_a_trap_rules_out_a_finite_cost(solution: Solution, expected: F
     solution.outcomes.has_trap_at(stage) == is_in_trap(solution.chain, stage)
   }
 
-  no_term_exceeds_the_sum(size, stage => {
-    if solution.outcomes.has_trap_at(stage) { flow.visits(solution.moves, stage) } else { 0 }
-  })
+  no_term_exceeds_the_sum(size, stage => solution.trapped_at(flow, stage))
 
   prove (solution.trapped(flow, size) == 0) == traps_are_unvisited(solution, flow)
 }
@@ -163,39 +159,47 @@ pub proof fn the_answer_is_unique(solution: Solution, one: Flow, other: Flow) {
     other.scale.value() * one.rate(stage) == one.scale.value() * other.rate(stage)
   }
 
-  gap = difference(other.scale.value(), one.values(), one.scale.value(), other.values())
-  prove every stage in 0..gap.size { surplus(solution.moves, gap, stage) == 0 } by {
-    surplus_is_the_starts(one, solution.moves, stage)
-    surplus_is_the_starts(other, solution.moves, stage)
-    surplus_is_linear(
-      solution.moves,
-      other.scale.value(),
-      one.values(),
-      one.scale.value(),
-      other.values(),
-      stage,
-    )
+  left = difference(other.scale.value(), one.values(), 0, one.values())
+  right = difference(one.scale.value(), other.values(), 0, other.values())
+  moves = solution.moves
+  prove every stage in 0..moves.size {
+    surplus(moves, left, stage) == surplus(moves, right, stage)
+  } by {
+    surplus_is_the_starts(one, moves, stage)
+    surplus_is_the_starts(other, moves, stage)
+    surplus_is_linear(moves, other.scale.value(), one.values(), 0, one.values(), stage)
+    surplus_is_linear(moves, one.scale.value(), other.values(), 0, other.values(), stage)
   }
 
-  prove every stage in 0..gap.size {
+  same_starts_same_rates(solution, left, right)
+  prove every stage in 0..moves.size {
     other.scale.value() * one.rate(stage) == one.scale.value() * other.rate(stage)
   } by {
-    no_starts_no_visits(solution, gap, stage)
+    prove left[stage] == right[stage]
   }
 }
 
-proof fn no_starts_no_visits(solution: Solution, rates: [Int], stage: Int) {
-  require rates.size == solution.moves.size, 0 <= stage < rates.size
-  require every at in 0..rates.size { surplus(solution.moves, rates, at) == 0 }
-  claim rates[stage] == 0
-
-  negated = difference(0, rates, 1, rates)
-  prove every at in 0..rates.size { surplus(solution.moves, negated, at) == 0 } by {
-    surplus_is_linear(solution.moves, 0, rates, 1, rates, at)
+proof fn same_starts_same_rates(solution: Solution, one: [Int], other: [Int]) {
+  require one.size == solution.moves.size, other.size == one.size
+  require every at in 0..one.size {
+    surplus(solution.moves, one, at) == surplus(solution.moves, other, at)
   }
 
-  nothing_circulates(solution, rates, stage)
-  nothing_circulates(solution, negated, stage)
+  claim one == other
+
+  above = difference(1, one, 1, other)
+  below = difference(1, other, 1, one)
+  prove every at in 0..one.size {
+    surplus(solution.moves, above, at) == 0 and surplus(solution.moves, below, at) == 0
+  } by {
+    surplus_is_linear(solution.moves, 1, one, 1, other, at)
+    surplus_is_linear(solution.moves, 1, other, 1, one, at)
+  }
+
+  prove every stage in 0..one.size { one[stage] == other[stage] } by {
+    nothing_circulates(solution, above, stage)
+    nothing_circulates(solution, below, stage)
+  }
 }
 
 // A positive rate would spread as far as an outcome, where tickets stop.

@@ -236,3 +236,37 @@ proof fn fewer_are_reached(chain: Chain, stage: Int, next: Int, count: Int) {
 
   if count > 0 { fewer_are_reached(chain, stage, next, count - 1) }
 }
+
+// Take two chains that differ only in the moves out of one stage. If that stage is in no trap of
+// the first, then each trap of the first is one of the second.
+pub proof fn a_trap_stays(one: Chain, other: Chain, changed: Int, stage: Int) {
+  require one.process == other.process, 0 <= changed < one.size(), not one.is_ending(changed)
+  require every from in 0..one.size() {
+    every to in 0..one.size() {
+      from == changed or one.has_move(from, to) == other.has_move(from, to)
+    }
+  }
+
+  require not is_in_trap(one, changed)
+  claim if is_in_trap(one, stage) { is_in_trap(other, stage) }
+
+  if is_in_trap(one, stage) {
+    prove if reaches(one, stage, changed) { always_leads_back(one, changed) } by {
+      prove every last in 0..one.size() {
+        if reaches(one, changed, last) { reaches(one, last, changed) }
+      } by {
+        routes_join(one, stage, changed, last)
+        routes_join(one, last, stage, changed)
+      }
+    }
+
+    prove not reaches(one, stage, changed)
+    prove every last in 0..one.size() {
+      if reaches(other, stage, last) { reaches(other, last, stage) }
+    } by {
+      routes.unreached_moves_change_nothing(one, other, changed, stage, last)
+      routes_join(one, stage, last, changed)
+      routes.unreached_moves_change_nothing(one, other, changed, last, stage)
+    }
+  }
+}

@@ -119,6 +119,39 @@ pub proof fn an_ending_is_never_left(chain: Chain, stage: Size, to: Int) {
   if chain.is_ending(stage) { holds_along(chain, stage, to, 0, at => at == stage) }
 }
 
+pub proof fn unreached_moves_change_nothing(
+  one: Chain,
+  other: Chain,
+  changed: Int,
+  start: Int,
+  last: Int,
+) {
+  require one.size() == other.size(), not reaches(one, start, changed)
+  require every from in 0..one.size() {
+    every to in 0..one.size() {
+      from == changed or one.has_move(from, to) == other.has_move(from, to)
+    }
+  }
+
+  claim reaches(one, start, last) == reaches(other, start, last)
+
+  prove every from in 0..one.size() {
+    every to in 0..one.size() {
+      if reaches(one, start, from) and reaches(other, start, from) and one.has_move(from, to) {
+        reaches(one, start, to) and reaches(other, start, to)
+      }
+    }
+  } by {
+    a_route_goes_on(one, start, from, to)
+    a_route_goes_on(other, start, from, to)
+  }
+
+  leads_to_itself(one, start, 0)
+  leads_to_itself(other, start, 0)
+  holds_along(one, start, last, 0, at => reaches(one, start, at) and reaches(other, start, at))
+  holds_along(other, start, last, 0, at => reaches(one, start, at) and reaches(other, start, at))
+}
+
 pub spec fn leads_to_any(chain: Chain, from: Int, is_goal: [Bool], lowest: Int) -> Bool {
   any goal in 0..is_goal.size { is_goal[goal] and leads(chain, from, goal, lowest) }
 }
