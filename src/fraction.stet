@@ -48,10 +48,32 @@ pub fn Fraction.add(self, other: Fraction) -> Fraction {
 }
 
 pub spec fn Fraction.is_difference(self, left: Fraction, right: Fraction) -> Bool {
+  opaque
   top = left.numerator.value() * right.denominator.value()
     - right.numerator.value() * left.denominator.value()
   bottom = left.denominator.value() * right.denominator.value()
   @numerator.value() * bottom == top * @denominator.value()
+}
+
+pub proof fn a_difference_is_unique(
+  one: Fraction,
+  other: Fraction,
+  left: Fraction,
+  right: Fraction,
+) {
+  require one.is_difference(left, right), other.is_difference(left, right)
+  claim one.is_at_most(other) and other.is_at_most(one)
+  claim (one.numerator.value() <= 0) == (other.numerator.value() <= 0)
+
+  top = left.numerator.value() * right.denominator.value()
+    - right.numerator.value() * left.denominator.value()
+  equal_to_the_same(one, other, top, left.denominator.value() * right.denominator.value())
+}
+
+proof fn equal_to_the_same(one: Fraction, other: Fraction, top: Int, bottom: Int) {
+  require bottom > 0, one.numerator.value() * bottom == top * one.denominator.value()
+  require other.numerator.value() * bottom == top * other.denominator.value()
+  claim one.is_at_most(other) and other.is_at_most(one)
 }
 
 pub fn Fraction.sub(self, other: Fraction) -> Fraction {

@@ -2,8 +2,12 @@
 //
 // A step is removed by taking its move away, while the other moves out of that stage keep their
 // proportions.
+part rework_lemmas
+
+import big { Integer }
 import ./chain { Chain }
-import ./forecast { Forecast, Solution }
+import ./flow { Flow }
+import ./forecast { Forecast, Solution, Trial }
 import ./fraction { Fraction }
 import ./outcomes { is_in_trap }
 import ./routes { leads, share_a_loop }
@@ -116,6 +120,10 @@ pub spec fn is_rework(chain: Chain, from: Int, to: Int) -> Bool {
 
 // Returns the rework steps, in the order of their stages.
 pub fn find_steps(solution: Solution) -> List<Step> {
+  claim if solution.for_new_ticket() returns today {
+    every step in result { step.is_right(solution, today) }
+  }
+
   claim every step in result { is_rework(solution.chain, step.from, step.to) }
   claim every from in 0..solution.chain.size() {
     every to in 0..solution.chain.size() {
@@ -125,11 +133,10 @@ pub fn find_steps(solution: Solution) -> List<Step> {
     }
   }
 
-  chain = solution.chain
-  from_stage = List.filled_by(chain.size(), stage => solution.from_stage(stage))
+  from_stage = List.filled_by(solution.chain.size(), stage => solution.from_stage(stage))
   new_ticket = solution.for_new_ticket()
   rework_moves(solution).map(((from, to)) => {
-    Step { from, to, removal: try_removing(chain, from, to, from_stage, new_ticket) }
+    try_removing(solution, from, to, from_stage[from], from_stage[to], new_ticket)
   })
 }
 
@@ -166,29 +173,59 @@ fn rework_moves(solution: Solution) -> List<(Size, Size)> {
   moves
 }
 
-// A removal changes only one row of the chain, so the Sherman-Morrison formula gives its effect
-// without solving the chain again.
+// `source` and `target` are the forecasts from the two ends of the move.
 fn try_removing(
-  chain: Chain,
+  solution: Solution,
   from: Size,
   to: Size,
-  from_stage: [Forecast],
+  source: Forecast,
+  target: Forecast,
+  new_ticket: Forecast,
+) -> Step {
+  proved require solution.gives(source) and source.flow.starts_only_at(from)
+  proved require solution.gives(target) and target.flow.starts_only_at(to)
+  claim result.from == from and result.to == to and result.is_right(solution, new_ticket)
+
+  chain = solution.chain
+  removal = apply_formula(
+    from,
+    chain.counts[from][to],
+    chain.process.stages[from].cost,
+    source,
+    target,
+    new_ticket,
+  )
+  prove every trial: Trial {
+    if trial.from == from and trial.to == to and is_comparable(trial, solution, new_ticket) {
+      bears_out(trial, removal)
+    }
+  } by {
+    the_formula_is_right(trial, source, target, removal)
+  }
+
+  Step { from, to, removal }
+}
+
+// A removal changes only one row of the chain, so the Sherman-Morrison formula gives its effect
+// without solving the chain again.
+fn apply_formula(
+  from: Size,
+  count: Size,
+  cost: Integer,
+  source: Forecast,
+  target: Forecast,
   new_ticket: Forecast,
 ) -> Removal {
-  source = from_stage[from]
-  target = from_stage[to]
-  count = chain.counts[from][to]
-  scale = new_ticket.flow.scale
+  claim is_by_formula(result, from, count, cost.value(), source, target, new_ticket)
 
-  // This is the new equations' determinant, so it's zero if they have no solution.
-  determinant = scale.sub(source.flow.rates[from].sub(target.flow.rates[from]).mul_int(count))
+  determinant = determinant_without(from, count, source.flow, target.flow)
   if determinant.sign() == 0 { return :leaves_no_way_out }
 
   // If the step leads away from traps, the moves that take its place lead toward them.
   if target.trap_chance.compare(source.trap_chance) < 0 { return :traps_more }
 
   // The forecasts from single stages share their denominators.
-  visit_cost = chain.process.stages[from].cost.mul(scale)
+  visit_cost = cost.mul(new_ticket.flow.scale)
   extra_cost =
     target.spent_outside_traps.numerator.sub(source.spent_outside_traps.numerator).add(visit_cost)
   times_taken = new_ticket.flow.rates[from].mul_int(count)
@@ -198,4 +235,11 @@ fn try_removing(
       determinant.mul(new_ticket.spent_outside_traps.denominator),
     )
   )
+}
+
+// Returns the new equations' determinant, which is zero if they have no solution.
+fn determinant_without(from: Size, count: Size, source: Flow, target: Flow) -> Integer {
+  claim result.value() == new_determinant(from, count, source, target)
+
+  source.scale.sub(source.rates[from].sub(target.rates[from]).mul_int(count))
 }
