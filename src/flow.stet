@@ -1,5 +1,5 @@
 // The balance equations of an absorbing chain, and the check that an answer meets them.
-part flow_algebra, flow_lemmas
+part flow_algebra, flow_cut, flow_lemmas
 
 import big { Integer }
 import ./chain { is_square }

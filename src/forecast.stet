@@ -4,10 +4,11 @@ part forecast_lemmas, forecast_removal
 import big { Integer }
 import ./chain { Chain, is_square }
 import ./flow {
-  Flow, all_tickets_stop, is_without, fewer_leave, surplus_with_the_move, weighted,
-  weighted_adds_up, weighted_is_linear, difference, positive_rates_circulate, surplus,
-  surplus_is_linear, surplus_is_the_starts, is_closed, no_term_exceeds_the_sum, stays_outside,
-  none_stop_outside, visits_spread,
+  Flow, all_tickets_stop, difference, fewer_leave, is_closed, is_cut_off, is_without,
+  no_term_exceeds_the_sum, none_stop_outside, positive_rates_circulate, same_stops_same_tickets,
+  settled, settled_stages_balance, stays_outside, surplus, surplus_is_linear, surplus_is_the_starts,
+  surplus_outside, surplus_with_the_move, visits_spread, weighted, weighted_adds_up,
+  weighted_is_linear,
 }
 import ./fraction { Fraction }
 import ./matrix

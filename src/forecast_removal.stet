@@ -233,3 +233,131 @@ proof fn totals_without_the_move(
     at => changed.spent_at(flow, at),
   )
 }
+
+// If a move is the only way out of a loop, a ticket at its source makes it exactly once more than
+// one at its target does.
+pub proof fn the_only_way_out_is_taken(trial: Trial, source: Forecast, target: Forecast) {
+  require trial.is_fair(), trial.makes_a_trap(), trial.has_ends(source, target)
+
+  spec count = trial.original.chain.counts[trial.from][trial.to]
+  spec from_source = source.flow.rate(trial.from) * count
+  spec one_more = target.flow.rate(trial.from) * count + source.flow.scale.value()
+  claim from_source == one_more
+
+  // Outside the new trap, this mix of the two flows balances with no starts, so it's zero there.
+  gap = difference(one_more, source.flow.values(), from_source, target.flow.values())
+  moves = trial.original.moves
+  changed = trial.changed.moves
+  group = trial.newly_trapped()
+  the_new_trap_is_cut_off(trial)
+  prove every stage in 0..moves.size {
+    if not group[stage] { surplus(changed, gap, stage) == 0 }
+  } by {
+    surplus_is_the_starts(source.flow, moves, stage)
+    surplus_is_the_starts(target.flow, moves, stage)
+    surplus_outside(changed, moves, group, trial.from, trial.to, source.flow.values(), stage)
+    surplus_outside(changed, moves, group, trial.from, trial.to, target.flow.values(), stage)
+    prove surplus(changed, source.flow.values(), stage)
+      == if stage == trial.to { from_source } else { 0 }
+    prove surplus(changed, target.flow.values(), stage)
+      == if stage == trial.to { one_more } else { 0 }
+    surplus_is_linear(
+      changed,
+      one_more,
+      source.flow.values(),
+      from_source,
+      target.flow.values(),
+      stage,
+    )
+    cases stage == trial.to
+  }
+
+  zero_outside_traps(trial.changed, group, gap)
+  same_stops_same_tickets(moves, one_more, source.flow, from_source, target.flow)
+  prove one_more * source.flow.scale.value() == from_source * source.flow.scale.value()
+}
+
+spec fn Trial.newly_trapped(self) -> [Bool] {
+  range_list(0, @original.moves.size).map(
+    stage => @changed.outcomes.has_trap_at(stage) and not @original.outcomes.has_trap_at(stage)
+  )
+}
+
+proof fn the_new_trap_is_cut_off(trial: Trial) {
+  require trial.is_fair(), trial.makes_a_trap()
+  claim is_cut_off(
+    trial.changed.moves,
+    trial.original.moves,
+    trial.newly_trapped(),
+    trial.from,
+    trial.to,
+  )
+  claim trial.original.moves[trial.from] == trial.original.chain.counts[trial.from]
+
+  original = trial.original
+  changed = trial.changed
+  group = trial.newly_trapped()
+  prove every stage in 0..group.size {
+    if original.outcomes.has_trap_at(stage) { changed.outcomes.has_trap_at(stage) }
+  } by {
+    outcomes.a_trap_stays(original.chain, changed.chain, trial.from, stage)
+  }
+
+  prove every stage in 0..group.size {
+    every next in 0..group.size {
+      if original.outcomes.has_trap_at(stage) and changed.chain.has_move(stage, next) {
+        original.outcomes.has_trap_at(next)
+      }
+    }
+  } by {
+    a_trap_is_never_left(original, stage, next)
+  }
+
+  prove every stage in 0..group.size {
+    every next in 0..group.size {
+      if group[stage] and changed.chain.has_move(stage, next) { group[next] }
+    }
+  } by {
+    a_trap_is_never_left(changed, stage, next)
+    routes.holds_along(changed.chain, next, stage, 0, at => original.outcomes.has_trap_at(at))
+  }
+
+  prove every stage in 0..group.size {
+    original.outcomes.is_passing(stage) == (group[stage] or changed.outcomes.is_passing(stage))
+  }
+}
+
+proof fn a_trap_is_never_left(solution: Solution, stage: Int, next: Int) {
+  require solution.outcomes.has_trap_at(stage), solution.chain.has_move(stage, next)
+  claim solution.outcomes.has_trap_at(next) and reaches(solution.chain, next, stage)
+
+  routes.leads_to_itself(solution.chain, stage, 0)
+  routes.a_route_goes_on(solution.chain, stage, stage, next)
+}
+
+proof fn zero_outside_traps(solution: Solution, group: [Bool], rates: [Int]) {
+  require rates.size == solution.moves.size, group.size == rates.size
+  require every stage, is_member in group {
+    if is_member {
+      solution.moves[stage].sum() == 0
+    } else {
+      surplus(solution.moves, rates, stage) == 0
+    }
+  }
+
+  claim every stage, is_member in group { is_member or rates[stage] == 0 }
+
+  balanced = settled(solution.moves, group, rates)
+  zeros = difference(0, rates, 0, rates)
+  prove every stage in 0..rates.size {
+    surplus(solution.moves, balanced, stage) == surplus(solution.moves, zeros, stage)
+  } by {
+    settled_stages_balance(solution.moves, group, rates, stage)
+    surplus_is_linear(solution.moves, 0, rates, 0, rates, stage)
+  }
+
+  same_starts_same_rates(solution, balanced, zeros)
+  prove every stage, is_member in group { is_member or rates[stage] == 0 } by {
+    prove balanced[stage] == zeros[stage]
+  }
+}

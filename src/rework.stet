@@ -200,7 +200,11 @@ fn try_removing(
       bears_out(trial, removal)
     }
   } by {
-    the_formula_is_right(trial, source, target, removal)
+    if trial.makes_a_trap() {
+      the_formula_finds_a_new_trap(trial, source, target)
+    } else {
+      the_formula_is_right(trial, source, target, removal)
+    }
   }
 
   Step { from, to, removal }

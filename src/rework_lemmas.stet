@@ -2,17 +2,16 @@
 // advice is right.
 part of rework
 
-// The trial is of a move that new tickets do make, and whose removal makes no new trap.
+// The trial is of a move that new tickets do make.
 spec fn is_comparable(trial: Trial, solution: Solution, today: Forecast) -> Bool {
   trial.original == solution
     and trial.before == today
     and trial.is_fair()
     and today.flow.rate(trial.from) > 0
-    and not trial.makes_a_trap()
 }
 
 spec fn traps_no_more(trial: Trial) -> Bool {
-  trial.after.trap_chance.is_at_most(trial.before.trap_chance)
+  not trial.makes_a_trap() and trial.after.trap_chance.is_at_most(trial.before.trap_chance)
 }
 
 spec fn saves(trial: Trial, saving: Fraction) -> Bool {
@@ -22,8 +21,8 @@ spec fn saves(trial: Trial, saving: Fraction) -> Bool {
 spec fn bears_out(trial: Trial, removal: Removal) -> Bool {
   match removal {
     :saves(saving) => traps_no_more(trial) and saves(trial, saving)
-    :traps_more => not traps_no_more(trial)
-    :leaves_no_way_out => false
+    :traps_more => not trial.makes_a_trap() and not traps_no_more(trial)
+    :leaves_no_way_out => trial.makes_a_trap()
   }
 }
 
@@ -71,6 +70,7 @@ spec fn is_by_formula(
 
 proof fn the_formula_is_right(trial: Trial, source: Forecast, target: Forecast, removal: Removal) {
   require is_comparable(trial, trial.original, trial.before), trial.has_ends(source, target)
+  require not trial.makes_a_trap()
 
   spec chain = trial.original.chain
   spec count = chain.counts[trial.from][trial.to]
@@ -120,7 +120,16 @@ proof fn the_formula_is_right(trial: Trial, source: Forecast, target: Forecast, 
   }
 }
 
-// The rest is arithmetic.
+proof fn the_formula_finds_a_new_trap(trial: Trial, source: Forecast, target: Forecast) {
+  require trial.is_fair(), trial.makes_a_trap(), trial.has_ends(source, target)
+
+  spec count = trial.original.chain.counts[trial.from][trial.to]
+  claim new_determinant(trial.from, count, source.flow, target.flow) == 0
+
+  forecast.the_only_way_out_is_taken(trial, source, target)
+}
+
+// The next two lemmas are plain arithmetic.
 proof fn compare_chances(
   old_scale: Int,
   new_scale: Int,
