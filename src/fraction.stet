@@ -76,6 +76,27 @@ proof fn equal_to_the_same(one: Fraction, other: Fraction, top: Int, bottom: Int
   claim one.is_at_most(other) and other.is_at_most(one)
 }
 
+pub proof fn an_equal_is_the_same_difference(
+  one: Fraction,
+  equal: Fraction,
+  left: Fraction,
+  right: Fraction,
+) {
+  require one.is_difference(left, right), one.is_at_most(equal), equal.is_at_most(one)
+  claim equal.is_difference(left, right)
+
+  top = left.numerator.value() * right.denominator.value()
+    - right.numerator.value() * left.denominator.value()
+  an_equal_has_the_same_ratio(one, equal, top, left.denominator.value() * right.denominator.value())
+}
+
+proof fn an_equal_has_the_same_ratio(one: Fraction, equal: Fraction, top: Int, bottom: Int) {
+  require one.numerator.value() * bottom == top * one.denominator.value()
+  require one.numerator.value() * equal.denominator.value()
+    == equal.numerator.value() * one.denominator.value()
+  claim equal.numerator.value() * bottom == top * equal.denominator.value()
+}
+
 pub fn Fraction.sub(self, other: Fraction) -> Fraction {
   claim result.is_difference(self, other)
 

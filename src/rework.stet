@@ -60,9 +60,11 @@ pub fn advise(solution: Solution, steps: [Step]) -> Advice? {
     panic("a removal with a saving traps no more tickets")
   }
 
-  if before.spent_outside_traps.sub(after.spent_outside_traps).compare(best.saving) != 0 {
-    panic("the formula gives the saving")
-  }
+  saved = before.spent_outside_traps.sub(after.spent_outside_traps)
+  if saved.compare(best.saving) != 0 { panic("the formula gives the saving") }
+  proof fraction.an_equal_is_the_same_difference(
+    saved, best.saving, before.spent_outside_traps, after.spent_outside_traps,
+  )
 
   ties = steps.filter(step => {
     step != best.step and step.removal is :saves(saving) and saving.compare(best.saving) == 0
