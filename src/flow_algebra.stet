@@ -91,7 +91,6 @@ proof fn moves_all_arrive(moves: [List<Size>], rates: [Int]) {
     item(rates, from) * leaving(moves, from)
       == stages.sum(to => item(rates, from) * item(column(moves, to), from))
   } by {
-    sum_by_index(moves[from])
     sum_scaled(
       stages,
       item(rates, from),
@@ -144,11 +143,6 @@ proof fn positive_part_weighs_more(rates: [Int], positive: [Int], weights: [Int]
     item(positive, at) * item(weights, at) <= weighted(positive, weights)
   }
 
-  sum_le(
-    range_list(0, rates.size),
-    at => item(rates, at) * item(weights, at),
-    at => item(positive, at) * item(weights, at),
-  )
   no_term_exceeds_the_sum(rates.size, at => item(positive, at) * item(weights, at))
 }
 
@@ -175,10 +169,6 @@ pub proof fn fewer_leave(
 ) {
   require is_without(changed, moves, from, to), 0 <= stage < moves.size
   claim changed[stage].sum() == moves[stage].sum() - if stage == from { moves[from][to] } else { 0 }
-
-  sum_by_index(moves[stage])
-  sum_by_index(changed[stage])
-  sum_differs_at(range_list(0, moves.size), to, at => moves[stage][at], at => changed[stage][at])
 }
 
 // To the old equations, it's as if the move were still made, and each time taken back.
@@ -203,7 +193,6 @@ pub proof fn surplus_with_the_move(
       == item(rates, stage) * max(leaving(changed, stage), 1)
         + (if stage == from { taken } else { 0 }) by {
     fewer_leave(changed, moves, from, to, stage)
-    cases stage == from
   }
 
   prove weighted(rates, column(moves, stage))
@@ -223,6 +212,4 @@ pub proof fn surplus_with_the_move(
 pub proof fn weighted_adds_up(rates: [Int], weights: [Int], term: fn(Int) -> Int) {
   require weights.size == rates.size, every at, rate in rates { term(at) == rate * weights[at] }
   claim weighted(rates, weights) == range_list(0, rates.size).sum(term)
-
-  sum_same(range_list(0, rates.size), at => item(rates, at) * item(weights, at), term)
 }

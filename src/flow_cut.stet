@@ -72,10 +72,6 @@ pub proof fn settled_stages_balance(moves: [List<Size>], group: [Bool], rates: [
   claim surplus(moves, settled(moves, group, rates), stage)
     == if group[stage] { 0 } else { surplus(moves, rates, stage) }
 
-  prove every at in 0..group.size {
-    if group[at] { item(column(moves, stage), at) == 0 }
-  }
-
   sum_same(
     range_list(0, moves.size),
     at => item(settled(moves, group, rates), at) * item(column(moves, stage), at),
@@ -94,6 +90,8 @@ pub proof fn same_stops_same_tickets(moves: [List<Size>], a: Int, one: Flow, b: 
   claim a * (one.scale.value() * one.starts.sum()) == b * (other.scale.value() * other.starts.sum())
 
   stops = range_list(0, moves.size).map(stage => if leaving(moves, stage) == 0 { 1 } else { 0 })
+
+  // In each flow, as many tickets stop as start.
   all_tickets_stop(one, moves)
   all_tickets_stop(other, moves)
   weighted_adds_up(one.values(), stops, stage => one.stopping(moves, stage))

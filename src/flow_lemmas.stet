@@ -166,7 +166,6 @@ pub proof fn none_stop_outside(flow: Flow, moves: [List<Size>], group: [Bool]) {
   everything = stages.map(_ => true)
   closed_group_keeps_all(flow, moves, group)
   closed_group_keeps_all(flow, moves, everything)
-  prove every stage in 0..moves.size { flow.joining(moves, stage, group) >= 0 }
   sum_le(
     stages,
     stage => flow.joining(moves, stage, everything),
@@ -184,6 +183,5 @@ proof fn no_term_falls_short(count: Int, term: fn(Int) -> Int, limit: fn(Int) ->
   require range_list(0, count).sum(term) >= range_list(0, count).sum(limit)
   claim every at in 0..count { term(at) == limit(at) }
 
-  sums_cancel(range_list(0, count), at => limit(at) - term(at), term, limit, _ => 0)
   no_term_exceeds_the_sum(count, at => limit(at) - term(at))
 }

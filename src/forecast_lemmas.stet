@@ -84,9 +84,6 @@ pub proof fn only_a_trap_rules_out_a_finite_cost(solution: Solution, expected: F
   size = solution.chain.size()
   reachable_stages_are_visited(solution, flow)
   unreachable_traps_are_unvisited(solution, flow)
-  prove every stage in 0..size {
-    solution.outcomes.has_trap_at(stage) == is_in_trap(solution.chain, stage)
-  }
 
   no_term_exceeds_the_sum(size, stage => solution.trapped_at(flow, stage))
 
@@ -116,7 +113,6 @@ proof fn reachable_stages_are_visited(solution: Solution, flow: Flow) {
         if flow.starts[start] > 0 and reaches(chain, start, stage) { flow.rate(stage) > 0 }
       }
     } by {
-      visits_spread(flow, solution.moves, start, start)
       routes.holds_along(chain, start, stage, 0, at => flow.rate(at) > 0)
     }
   }
@@ -141,7 +137,6 @@ proof fn unreachable_traps_are_unvisited(solution: Solution, flow: Flow) {
       if group[from] and solution.moves[from][to] > 0 { group[to] }
     }
   } by {
-    prove chain.has_move(from, to)
     prove every start in 0..chain.size() {
       if reaches(chain, start, from) { reaches(chain, start, to) }
     } by {
@@ -192,7 +187,6 @@ proof fn same_starts_same_rates(solution: Solution, one: [Int], other: [Int]) {
   prove every at in 0..one.size {
     surplus(solution.moves, above, at) == 0 and surplus(solution.moves, below, at) == 0
   } by {
-    surplus_is_linear(solution.moves, 1, one, 1, other, at)
     surplus_is_linear(solution.moves, 1, other, 1, one, at)
   }
 

@@ -212,15 +212,9 @@ proof fn totals_without_the_move(
     fewer_leave(changed.moves, original.moves, from, to, stage)
   }
 
-  fewer_leave(changed.moves, original.moves, from, to, from)
   prove not changed.outcomes.has_trap_at(from) and not original.outcomes.has_trap_at(from)
   prove flow.visits(original.moves, from)
     == flow.visits(changed.moves, from) + flow.rate(from) * original.moves[from][to]
-  cost = original.chain.process.stages[from].cost.value()
-  prove original.spent_at(flow, from) == flow.visits(original.moves, from) * cost
-  prove changed.spent_at(flow, from) == flow.visits(changed.moves, from) * cost
-  prove original.spent_at(flow, from)
-    == changed.spent_at(flow, from) + flow.rate(from) * original.moves[from][to] * cost
   sum_same(
     range_list(0, size),
     at => original.trapped_at(flow, at),
@@ -269,7 +263,6 @@ pub proof fn the_only_way_out_is_taken(trial: Trial, source: Forecast, target: F
       target.flow.values(),
       stage,
     )
-    cases stage == trial.to
   }
 
   zero_outside_traps(trial.changed, group, gap)
@@ -331,7 +324,6 @@ proof fn a_trap_is_never_left(solution: Solution, stage: Int, next: Int) {
   require solution.outcomes.has_trap_at(stage), solution.chain.has_move(stage, next)
   claim solution.outcomes.has_trap_at(next) and reaches(solution.chain, next, stage)
 
-  routes.leads_to_itself(solution.chain, stage, 0)
   routes.a_route_goes_on(solution.chain, stage, stage, next)
 }
 
@@ -357,7 +349,4 @@ proof fn zero_outside_traps(solution: Solution, group: [Bool], rates: [Int]) {
   }
 
   same_starts_same_rates(solution, balanced, zeros)
-  prove every stage, is_member in group { is_member or rates[stage] == 0 } by {
-    prove balanced[stage] == zeros[stage]
-  }
 }

@@ -34,15 +34,4 @@ pub proof fn an_equal_is_the_same_difference(
 ) {
   require one.is_difference(left, right), one.is_at_most(equal), equal.is_at_most(one)
   claim equal.is_difference(left, right)
-
-  top = left.numerator.value() * right.denominator.value()
-    - right.numerator.value() * left.denominator.value()
-  an_equal_has_the_same_ratio(one, equal, top, left.denominator.value() * right.denominator.value())
-}
-
-proof fn an_equal_has_the_same_ratio(one: Fraction, equal: Fraction, top: Int, bottom: Int) {
-  require one.numerator.value() * bottom == top * one.denominator.value()
-  require one.numerator.value() * equal.denominator.value()
-    == equal.numerator.value() * one.denominator.value()
-  claim equal.numerator.value() * bottom == top * equal.denominator.value()
 }

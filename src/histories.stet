@@ -140,13 +140,7 @@ fn without_unvisited(listed: Process, take histories: List<History>) -> Records 
     }
   }
 
-  for ticket, edit history in histories {
-    invariant every done in 0..ticket {
-      is_renumbered((old histories)[done], histories[done], new_positions)
-    }
-
-    renumber(edit history, new_positions)
-  }
+  for edit history in histories { renumber(edit history, new_positions) }
 
   Records { process: Process { ..listed, stages }, histories, unvisited }
 }

@@ -85,6 +85,8 @@ pub fn Outcomes.find(chain: Chain) -> Outcomes {
     }
 
     first = loops[stage]
+
+    // A work stage's loop can't begin with an ending, so `of_stage[first]` below is a trap.
     proof routes.an_ending_is_never_left(chain, first, stage)
     if chain.is_ending(stage) {
       of_stage.push(all.size)
@@ -103,8 +105,6 @@ pub fn Outcomes.find(chain: Chain) -> Outcomes {
     every other in 0..chain.size() {
       if chain.is_ending(stage) and reaches(chain, stage, other) { other == stage }
     }
-  } by {
-    routes.an_ending_is_never_left(chain, stage, other)
   }
 
   Outcomes { all, of_stage }
@@ -118,7 +118,6 @@ fn find_ways_out(chain: Chain, loops: [Size]) -> List<Bool> {
 
   var has_way_out = List.filled(chain.size(), false)
   for from, counts in chain.counts {
-    invariant has_way_out.size == loops.size
     invariant every first, flag in has_way_out {
       flag == any done in 0..from { loops[done] == first and moves_off_loop(chain, loops, done) }
     }

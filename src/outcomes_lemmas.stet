@@ -89,16 +89,13 @@ pub proof fn a_trap_stays(one: Chain, other: Chain, changed: Int, stage: Int) {
         if reaches(one, changed, last) { reaches(one, last, changed) }
       } by {
         routes_join(one, stage, changed, last)
-        routes_join(one, last, stage, changed)
       }
     }
 
-    prove not reaches(one, stage, changed)
     prove every last in 0..one.size() {
       if reaches(other, stage, last) { reaches(other, last, stage) }
     } by {
       routes.unreached_moves_change_nothing(one, other, changed, stage, last)
-      routes_join(one, stage, last, changed)
       routes.unreached_moves_change_nothing(one, other, changed, last, stage)
     }
   }

@@ -151,15 +151,10 @@ fn rework_moves(solution: Solution) -> List<(Size, Size)> {
   loops = routes.find_loops(chain)
   var moves = List<(Size, Size)>()
   for from, counts in chain.counts {
-    invariant every move: (Size, Size) {
-      moves.has(move) == (move.0 < from and is_rework(chain, move.0, move.1))
-    }
-
     prove solution.outcomes.has_trap_at(from) == is_in_trap(chain, from)
     if not solution.outcomes.is_passing(from) { continue }
     is_off_loop = loops.map(first => first != loops[from])
     can_get_off = routes.find_leading(chain, is_off_loop, from + 1)
-    prove every stage, is_off in is_off_loop { is_off == not share_a_loop(chain, from, stage) }
     for to, count in counts {
       invariant every move: (Size, Size) {
         moves.has(move)
@@ -167,7 +162,6 @@ fn rework_moves(solution: Solution) -> List<(Size, Size)> {
             and is_rework(chain, move.0, move.1))
       }
 
-      prove is_rework(chain, from, to) == (count > 0 and not can_get_off[to])
       if count > 0 and not can_get_off[to] { moves.push((from, to)) }
     }
   }

@@ -175,11 +175,6 @@ proof fn subtract_costs(
   require avoided * determinant == new_scale * taken
   require saving.is_ratio(taken * extra_cost, determinant * before.denominator.value())
   claim saving.is_difference(before, after)
-
-  top = before.numerator.value() * after.denominator.value()
-    - after.numerator.value() * before.denominator.value()
-  prove top == unit * avoided * extra_cost
-  prove top * determinant == saving.numerator.value() * after.denominator.value()
 }
 
 // Remove any rework step, and solve the chain again. Unless that traps more tickets, it saves no
@@ -206,9 +201,7 @@ pub proof fn no_removal_beats_the_advice(trial: Trial, saving: Fraction) {
       and find_steps(solution) returns steps
       and advise(solution, steps) returns advice {
     found = steps.first_where(step => step.from == trial.from and step.to == trial.to)
-    prove found is not none
     if found is some(step) {
-      prove step.is_right(solution, today)
       prove bears_out(trial, step.removal)
       if step.removal is :saves(listed) {
         fraction.a_difference_is_unique(

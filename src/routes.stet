@@ -36,20 +36,12 @@ pub fn find_leading(chain: Chain, is_goal: [Bool], lowest: Size) -> List<Bool> {
   }
 
   size = chain.size()
-  prove every goal in 0..size { leads(chain, goal, goal, lowest) } by {
-    leads_to_itself(chain, goal, lowest)
-  }
 
   // A stage is due if it's been found, and the moves into it haven't been looked at.
   var is_found = copy is_goal, is_due = copy is_goal
   while is_due.find(true) is some(next) {
-    invariant is_found.size == size and is_due.size == size
     invariant every stage in 0..size {
       if is_due[stage] { is_found[stage] }
-    }
-
-    invariant every stage in 0..size {
-      if is_goal[stage] { is_found[stage] }
     }
 
     invariant every stage in 0..size {
@@ -63,29 +55,6 @@ pub fn find_leading(chain: Chain, is_goal: [Bool], lowest: Size) -> List<Bool> {
     }
 
     for from in lowest..size {
-      invariant is_found.size == size and is_due.size == size and is_due[next]
-      invariant every stage in 0..size {
-        if is_due[stage] { is_found[stage] }
-      }
-
-      invariant every stage in 0..size {
-        if is_goal[stage] { is_found[stage] }
-      }
-
-      invariant every stage in 0..size {
-        if is_found[stage] { leads_to_any(chain, stage, is_goal, lowest) }
-      }
-
-      invariant every stage in lowest..size {
-        every to in 0..size {
-          if chain.has_move(stage, to) and is_found[to] { is_found[stage] or is_due[to] }
-        }
-      }
-
-      invariant every stage in lowest..from {
-        if chain.has_move(stage, next) { is_found[stage] }
-      }
-
       if is_found[from] or chain.counts[from][next] == 0 or chain.is_ending(from) { continue }
       prove every goal in 0..size {
         if leads(chain, next, goal, lowest) { leads(chain, from, goal, lowest) }
@@ -143,7 +112,6 @@ pub fn find_loops(chain: Chain) -> List<Size> {
     invariant firsts.size == stage
     invariant every done, first in firsts { first <= done and is_first_on_loop(chain, first, done) }
 
-    proof leads_to_itself(chain, stage, 0)
     var first: Size = 0
     while not (leading_to[first][stage] and leading_to[stage][first]) {
       invariant first <= stage

@@ -8,8 +8,6 @@ proof fn leads_by(chain: Chain, from: Int, to: Int, lowest: Int, length: Length)
 
 pub proof fn leads_to_itself(chain: Chain, stage: Int, lowest: Int) {
   claim leads(chain, stage, stage, lowest)
-
-  leads_by(chain, stage, stage, lowest, Length { moves: 0 })
 }
 
 pub proof fn leads_through(chain: Chain, from: Int, next: Int, to: Int, lowest: Int) {
@@ -87,7 +85,6 @@ pub proof fn a_route_goes_on(chain: Chain, from: Int, via: Int, to: Int) {
   require reaches(chain, from, via), chain.has_move(via, to)
   claim reaches(chain, from, to)
 
-  leads_to_itself(chain, to, 0)
   leads_through(chain, via, to, to, 0)
   routes_join(chain, from, via, to)
 }
@@ -95,8 +92,6 @@ pub proof fn a_route_goes_on(chain: Chain, from: Int, via: Int, to: Int) {
 pub proof fn an_ending_is_never_left(chain: Chain, stage: Size, to: Int) {
   require stage < chain.size()
   claim if chain.is_ending(stage) and reaches(chain, stage, to) { to == stage }
-
-  if chain.is_ending(stage) { holds_along(chain, stage, to, 0, at => at == stage) }
 }
 
 pub proof fn unreached_moves_change_nothing(
@@ -123,12 +118,10 @@ pub proof fn unreached_moves_change_nothing(
     }
   } by {
     a_route_goes_on(one, start, from, to)
-    a_route_goes_on(other, start, from, to)
   }
 
   leads_to_itself(one, start, 0)
   leads_to_itself(other, start, 0)
-  holds_along(one, start, last, 0, at => reaches(one, start, at) and reaches(other, start, at))
   holds_along(other, start, last, 0, at => reaches(one, start, at) and reaches(other, start, at))
 }
 
@@ -138,6 +131,8 @@ proof fn a_loop_has_one_first(chain: Chain, one: Int, first: Int, other: Int, ot
 
   routes_join(chain, one, first, other)
   routes_join(chain, other, first, one)
+
+  // If the two share a loop, each one's first is on the other's loop, so neither is the earlier.
   routes_join(chain, first, one, other)
   routes_join(chain, other, one, first)
   routes_join(chain, others_first, other, one)
