@@ -26,6 +26,8 @@
 ## Other rules
 - Spaces around a cell are dropped, and rows with nothing in them are skipped. Column names and kinds
   may be in any case, but stage names and ticket ids have to match exactly.
+- A column that's read can't be in the header twice, though others can. A row that has anything in it
+  needs as many cells as the header.
 - A stage in a history has to be in the stages file, and a cost can't be blank or negative.
 - A histories file with no tickets is refused. A stages file with no ending isn't: all ends in traps.
 - Two rows in a row for the same ticket and work stage are two visits, and so a rework step.

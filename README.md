@@ -59,21 +59,41 @@ On four cores, ten million rows over 10 stages take 2 s and 400 MB. With every s
 every other, 100 stages take about a second, and 200 take 15 s.
 
 ## How far to trust it
+The proofs are about runs that finish. If a check fails, the program stops before it prints anything.
+
 **Proved**
-- Once the histories are read, each move in them is counted once, and no other move is counted.
-- Only a stage that's listed as an ending is counted as one, wherever a history stops.
-- Of the savings that were worked out, the advised one is the largest, and it's above zero.
+- *Counting.* A ticket's history is its own rows in their order, however they're mixed with others.
+  Leaving out the unvisited stages changes no visit's stage or cost. Each move in the histories is
+  counted once, and no other move is counted.
+- *Endings.* Only a stage that's listed as an ending is counted as one, wherever a history stops.
+- *Traps.* A work stage is counted as trapped exactly if everywhere that it leads to leads back to
+  it. A trap holds just the stages that can be reached from it, so it has no way out, and separate
+  traps stay separate.
+- *Rework.* Every rework step outside a trap is found, and nothing else is called one. Of the savings
+  that were worked out, the advised one is the largest, and it's above zero.
 
 **Checked on every run.** The matrix inverse isn't proved. Each answer from it has to meet the
-chain's balance equations exactly, or the program stops before it prints anything. The check is
-proved, and so is this, of any answer that passes it:
-- The chances, visits and costs are exactly those of that answer.
+chain's balance equations exactly. The check is proved, and so is this, of answers that pass it:
+- The equations have no other answer, and the chances, visits and costs are exactly those of this one.
+- A forecast from a stage starts there, and one for a new ticket starts where past tickets did.
 - The chances of all endings and traps total exactly one.
-- If observed moves can take a ticket into a loop with no way out, it gets no finite cost.
+- A ticket gets a finite cost exactly if observed moves can't take it into a trap.
+- For each rework step that a new ticket can take, the verdict is what you'd get by removing just
+  that move and solving again: the same saving, more tickets trapped, or no way out.
+- So none of those steps can be removed at a greater saving than the advised one, or at any saving
+  if none is advised, without trapping more tickets.
 
 The advised removal is also solved again from scratch, and has to give the same saving and trap no
 more tickets.
 
-**Only tested:** reading the files, that what's named as a trap really is one, finding the rework
-steps, the savings of those that aren't advised, and printing. Every exact figure in the report is
-compared with an independent model, on generated histories.
+**Only tested**
+- Reading the files: the CSV, the stages and their costs, and handing on each row once.
+- That each proved part is given the one before's result, in `histories.read` and `report.write`.
+- That a new ticket can take every rework step, as it should, since a past ticket did.
+- The count of unfinished tickets, the list of unvisited stages, which of its stages a trap is named
+  after, which steps tie, rounding and printing.
+- That the program finishes, and no check fails, on valid input.
+
+The whole report is compared with an independent model's, to the byte. That's done for generated
+stages files of up to seven stages, with the tickets' rows mixed, and for every set of moves among
+three work stages and an ending.
