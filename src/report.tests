@@ -91,6 +91,25 @@ test "no removal is advised unless it saves something" {
     """)
 }
 
+test "a removal that makes the cost finite beats any finite saving" {
+  // Only the tickets that are sent back from b to a can get into the trap at e.
+  expect report("babcccZ baee").ends_with("""
+    Saving per new ticket outside traps, if one rework step is removed
+      b -> a  -7.50  -15/2, and no new ticket would be trapped
+      c -> c   3.00  3
+
+    Best step to remove: b -> a, which makes the expected cost finite
+
+    For a new ticket, without b -> a
+      ends in Y        0.00%  0
+      ends in Z      100.00%  1
+      trapped at e     0.00%  0
+      expected cost    21.00  21
+
+    """)
+  expect report("babZ baee").contains("Best step to remove: b -> a,")
+}
+
 // Returns what the model prints for the sample stages.
 fn model_report(words: Str) -> Text {
   letters = "abcdeYZ"
