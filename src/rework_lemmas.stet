@@ -214,3 +214,19 @@ pub proof fn no_removal_beats_the_advice(trial: Trial, saving: Fraction) {
     }
   }
 }
+
+// Remove any rework step, and solve the chain again. If a new ticket then has a finite cost, an
+// owner who follows the advice, or does nothing if there's none, has one too, and it's no higher.
+pub proof fn no_removal_costs_less_than_the_advice(trial: Trial, cost: Fraction) {
+  spec solution = trial.original
+
+  require is_rework(solution.chain, trial.from, trial.to), not trial.makes_a_trap()
+  require trial.after.cost() == cost
+
+  claim if solution.for_new_ticket() returns today
+      and is_comparable(trial, solution, today)
+      and find_steps(solution) returns steps
+      and advise(solution, steps) returns advice {
+    (advice?.after else today).cost() is some(advised) and advised.is_at_most(cost)
+  }
+}
