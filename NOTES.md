@@ -10,8 +10,11 @@
   and the chances have to total one. Decided: it's a trap of one stage.
 - **What about a ticket that is reopened after an ending?** An ending is never left. Decided: the
   input is refused, rather than cut short or split in two.
-- **Which removal saves most when there's a trap, and so no finite cost?** Decided: removals are
-  compared by what is spent outside traps, and one that would trap more tickets is never advised.
+- **Which removal saves most when there's a trap, and so no finite cost?** Decided: one that
+  makes the cost finite beats any that doesn't. Otherwise removals are compared by what is spent
+  outside traps, and one that would trap more tickets or make a new trap is never advised. One that
+  traps fewer tickets, but still some, gets no credit for that. The alternative is to rank by the
+  chance of a trap first.
 
 ## Rules that must always hold
 1. From every stage, the chances of all endings and traps total exactly one.
@@ -21,7 +24,7 @@
 4. Every move in my histories is counted once, and no move is made up.
 5. The chances, visits and costs are exact for those counts.
 6. The rework step that I'm told to remove saves at least as much as any other, and removing it
-   traps no more tickets.
+   traps no more tickets. If any removal would leave a finite cost, the advice leaves no higher one.
 
 ## Other rules
 - Spaces around a cell are dropped, and rows with nothing in them are skipped. Column names and kinds

@@ -54,6 +54,8 @@ and 3 if the output couldn't be written.
   detour that only leads back. Once it's removed, the other moves out of its stage keep their
   proportions. A removal that would trap more tickets isn't given a saving. One can save money by
   abandoning more tickets, so look at the chances below the advice.
+- If a removal keeps every new ticket out of the traps, it **makes the cost finite**, which beats any
+  finite saving. Of several such removals, the one that leaves the lowest cost is advised.
 
 On four cores, ten million rows over 10 stages take 2 s and 400 MB. With every stage leading to
 every other, 100 stages take about a second, and 200 take 15 s.

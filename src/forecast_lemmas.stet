@@ -42,6 +42,13 @@ pub proof fn no_way_out_has_no_finite_cost(
   }
 }
 
+pub proof fn a_trap_chance_is_never_negative(solution: Solution, expected: Forecast) {
+  require solution.gives(expected)
+  claim expected.trap_chance.numerator.value() >= 0
+
+  no_term_exceeds_the_sum(solution.chain.size(), stage => solution.trapped_at(expected.flow, stage))
+}
+
 spec fn traps_are_unvisited(solution: Solution, flow: Flow) -> Bool {
   every stage in 0..solution.chain.size() {
     if solution.outcomes.has_trap_at(stage) { flow.rate(stage) == 0 }

@@ -168,8 +168,11 @@ fn Model.is_rework(self, from: Int, to: Int) -> Bool {
     and @reached(to, lowest: from + 1).all(stage => @reached(stage).has(from))
 }
 
+// A removal that traps no more tickets, and the model that it leaves.
+type Candidate { step: Text, without: Model }
+
 fn Model.rework(self) -> List<Text> {
-  var rows = List<(Text, Text, Text)>(), best = Ratio(0, 1), best_steps = List<Text>(), after = ""
+  var rows = List<(Text, Text, Text)>(), candidates = List<Candidate>()
   for from in @all() {
     for to in @all().filter(stage => @is_rework(from, stage)) {
       step = "{@name(from)} -> {@name(to)}"
@@ -181,27 +184,45 @@ fn Model.rework(self) -> List<Text> {
         rows.push((step, "none", "more tickets would be trapped"))
       } else {
         saving = @spent(@starts).minus(without.spent(@starts))
-        rows.push((step, saving.rounded(), saving.exact()))
-        if saving.minus(best).top > 0 {
-          best = saving
-          best_steps.clear()
-          after = without.forecast("For a new ticket, without {step}", @starts, with_visits: false)
-        }
-
-        if saving == best { best_steps.push(step) }
+        is_cure = without.is_finite() and not @is_finite()
+        note = if is_cure { ", and no new ticket would be trapped" } else { "" }
+        rows.push((step, saving.rounded(), saving.exact() + note))
+        candidates.push(Candidate { step, without })
       }
     }
   }
 
   scope = if @traps().is_empty() { "" } else { " outside traps" }
   if rows.is_empty() { return ["There are no rework steps{scope}.\n"] }
-  savings = table_text("Saving per new ticket{scope}, if one rework step is removed", rows)
-  if best.top == 0 {
-    return [savings, "No rework step can be removed at a saving.\n"]
+  [table_text("Saving per new ticket{scope}, if one rework step is removed", rows)]
+    + @advice(candidates, scope)
+}
+
+fn Model.is_finite(self) -> Bool { @trap_chance(@starts).top == 0 }
+
+fn Model.is_cheaper_than(self, other: Model) -> Bool {
+  if @is_finite() != other.is_finite() { return @is_finite() }
+  @spent(@starts).minus(other.spent(@starts)).top < 0
+}
+
+fn Model.advice(self, candidates: [Candidate], scope: Str) -> List<Text> {
+  cheapest = candidates.filter(one => {
+    one.without.is_cheaper_than(self)
+      and not candidates.any(other => other.without.is_cheaper_than(one.without))
+  })
+
+  best = cheapest.first() else return ["No rework step can be removed at a saving.\n"]
+  gain = if best.without.is_finite() and not @is_finite() {
+    "which makes the expected cost finite"
+  } else {
+    "saving {@spent(@starts).minus(best.without.spent(@starts)).rounded()} per new ticket{scope}"
   }
 
-  verdict = "Best step to remove: {best_steps[0]}, saving {best.rounded()} per new ticket{scope}\n"
-  [savings, verdict + best_steps[1..].map(step => "Tied with: {step}\n").join(""), after]
+  ties = cheapest[1..].map(tie => "Tied with: {tie.step}\n").join("")
+  [
+    "Best step to remove: {best.step}, {gain}\n{ties}",
+    best.without.forecast("For a new ticket, without {best.step}", @starts, with_visits: false),
+  ]
 }
 
 fn Model.observed_moves(self) -> Text {

@@ -131,8 +131,13 @@ fn describe_rework(solution: Solution) -> List<Text> {
     else return [savings, line("No rework step can be removed at a saving.")]
 
   best = move_name(solution.chain, advice.best.step.from, advice.best.step.to)
-  var verdict =
-    line("Best step to remove: {best}, saving {advice.best.saving.rounded()} per new ticket{scope}")
+  gain = if advice.best.saving.makes_cost_finite {
+    "which makes the expected cost finite"
+  } else {
+    "saving {advice.best.saving.outside_traps.rounded()} per new ticket{scope}"
+  }
+
+  var verdict = line("Best step to remove: {best}, {gain}")
   for tie in advice.ties {
     verdict += line("Tied with: {move_name(solution.chain, tie.from, tie.to)}")
   }
@@ -144,7 +149,10 @@ fn describe_rework(solution: Solution) -> List<Text> {
 fn step_row(chain: Chain, step: Step) -> Row {
   name = move_name(chain, step.from, step.to)
   match step.removal {
-    :saves(saving) => amount_row(name, saving)
+    :saves(saving) => {
+      note = if saving.makes_cost_finite { ", and no new ticket would be trapped" } else { "" }
+      [name, saving.outside_traps.rounded(), saving.outside_traps.exact() + note]
+    }
     :traps_more => [name, "none", "more tickets would be trapped"]
     :leaves_no_way_out => [name, "none", "tickets would have no way out"]
   }

@@ -167,6 +167,20 @@ test "loops beside traps match the model" {
   expect report(words) == model_report(words)
 }
 
+test "traps that lie behind a step back match the model" {
+  // Every ticket starts at c, so one removal, or either of two, may cut off the trap at e.
+  words = [
+    "cZ cbaee",
+    each("", "cbacY"),
+    each("", "cbcdY"),
+    each("", "cacZ"),
+    each("", "cbe"),
+    each("", "cccY"),
+    each("", "cbabZ"),
+  ].join(" ")
+  expect report(words) == model_report(words)
+}
+
 table Cost   | written: Str | thousandths: Int {
   free       | "0"          | 0
   free_cents | "0.00"       | 0

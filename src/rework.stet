@@ -15,15 +15,30 @@ import ./routes { leads, share_a_loop }
 pub data Step { from: Size, to: Size, removal: Removal }
 
 pub type Removal =
-  | saves(Fraction)  // for a new ticket, outside traps. It's negative if the step pays for itself.
-  | traps_more       // It has no saving, since that would put a finite price on being trapped.
+  | saves(Saving)
+  | traps_more  // It has no saving, since that would put a finite price on being trapped.
   | leaves_no_way_out
+
+// What a new ticket would save.
+pub data Saving {
+  outside_traps: Fraction,  // It's negative if more would be spent there.
+  makes_cost_finite: Bool,  // New tickets can be trapped today, and then none could.
+}
+
+// No finite amount is as much as making the cost finite.
+fn Saving.compare(self, other: Saving) -> Int {
+  if @makes_cost_finite == other.makes_cost_finite {
+    return @outside_traps.compare(other.outside_traps)
+  }
+
+  if @makes_cost_finite { 1 } else { -1 }
+}
 
 // The best step to remove, and what a new ticket could expect without it. `ties` has the other
 // steps that would save as much.
 pub data Advice { best: Choice, after: Forecast, ties: List<Step> }
 
-pub data Choice { step: Step, saving: Fraction }
+pub data Choice { step: Step, saving: Saving }
 
 // Returns none if no removal saves anything.
 pub fn advise(solution: Solution, steps: [Step]) -> Advice? {
@@ -45,9 +60,7 @@ pub fn advise(solution: Solution, steps: [Step]) -> Advice? {
 
   claim if result is some(advice) and solution.for_new_ticket() returns today {
     advice.after.trap_chance.is_at_most(today.trap_chance)
-      and advice.best.saving.is_difference(
-        today.spent_outside_traps, advice.after.spent_outside_traps,
-      )
+      and advice.best.saving.is_between(today, advice.after)
   }
 
   best = try best_choice(steps)
@@ -60,10 +73,15 @@ pub fn advise(solution: Solution, steps: [Step]) -> Advice? {
     panic("a removal with a saving traps no more tickets")
   }
 
-  saved = before.spent_outside_traps.sub(after.spent_outside_traps)
+  saved = Saving {
+    outside_traps: before.spent_outside_traps.sub(after.spent_outside_traps),
+    makes_cost_finite: before.cost() is none and after.cost() is not none,
+  }
+
   if saved.compare(best.saving) != 0 { panic("the formula gives the saving") }
   proof fraction.an_equal_is_the_same_difference(
-    saved, best.saving, before.spent_outside_traps, after.spent_outside_traps,
+    saved.outside_traps, best.saving.outside_traps, before.spent_outside_traps,
+    after.spent_outside_traps,
   )
 
   ties = steps.filter(step => {
@@ -74,7 +92,7 @@ pub fn advise(solution: Solution, steps: [Step]) -> Advice? {
 }
 
 pub spec fn Choice.is_best_of(self, steps: [Step]) -> Bool {
-  @saving.numerator.value() > 0
+  @saving.is_positive()
     and steps.has(@step)
     and @step.removal == :saves(@saving)
     and every step in steps { step.saves_at_most(@saving) }
@@ -82,7 +100,7 @@ pub spec fn Choice.is_best_of(self, steps: [Step]) -> Bool {
 
 pub spec fn save_nothing(steps: [Step]) -> Bool {
   every step in steps {
-    if step.removal is :saves(saving) { saving.numerator.value() <= 0 }
+    if step.removal is :saves(saving) { not saving.is_positive() }
   }
 }
 
@@ -98,7 +116,7 @@ fn best_choice(steps: [Step]) -> Choice? {
     is_better = if best is some(leader) {
       saving.compare(leader.saving) > 0
     } else {
-      saving.sign() > 0
+      saving.makes_cost_finite or saving.outside_traps.sign() > 0
     }
 
     if is_better { best = Choice { step, saving } }
@@ -107,7 +125,7 @@ fn best_choice(steps: [Step]) -> Choice? {
   best
 }
 
-spec fn Step.saves_at_most(self, limit: Fraction) -> Bool {
+spec fn Step.saves_at_most(self, limit: Saving) -> Bool {
   if @removal is :saves(saving) { saving.is_at_most(limit) } else { true }
 }
 
@@ -229,12 +247,28 @@ fn apply_formula(
   extra_cost =
     target.spent_outside_traps.numerator.sub(source.spent_outside_traps.numerator).add(visit_cost)
   times_taken = new_ticket.flow.rates[from].mul_int(count)
-  :saves(
-    Fraction(
-      times_taken.mul(extra_cost),
-      determinant.mul(new_ticket.spent_outside_traps.denominator),
-    )
+  outside_traps = Fraction(
+    times_taken.mul(extra_cost),
+    determinant.mul(new_ticket.spent_outside_traps.denominator),
   )
+  makes_cost_finite = cuts_off_the_traps(times_taken, determinant, source, target, new_ticket)
+  :saves(Saving { outside_traps, makes_cost_finite })
+}
+
+// The chance of a trap falls by the same formula as the cost, and may fall all the way.
+fn cuts_off_the_traps(
+  times_taken: Integer,
+  determinant: Integer,
+  source: Forecast,
+  target: Forecast,
+  new_ticket: Forecast,
+) -> Bool {
+  claim result
+    == is_all_the_risk(times_taken.value(), determinant.value(), source, target, new_ticket)
+
+  trapped = new_ticket.trap_chance.numerator
+  extra_risk = target.trap_chance.numerator.sub(source.trap_chance.numerator)
+  trapped.sign() > 0 and times_taken.mul(extra_risk).compare(determinant.mul(trapped)) == 0
 }
 
 // Returns the new equations' determinant, which is zero if they have no solution.

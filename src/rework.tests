@@ -5,7 +5,7 @@ fn describe_steps(words: Str) -> Text {
   find_steps(forecast.solve(chain))
     .map(step => {
       removal = match step.removal {
-        :saves(saving) => saving.exact()
+        :saves(saving) => saving.outside_traps.exact()
         :traps_more => "traps_more"
         :leaves_no_way_out => "leaves_no_way_out"
       }

@@ -14,9 +14,25 @@ spec fn traps_no_more(trial: Trial) -> Bool {
   not trial.makes_a_trap() and trial.after.trap_chance.is_at_most(trial.before.trap_chance)
 }
 
-spec fn saves(trial: Trial, saving: Fraction) -> Bool {
-  saving.is_difference(trial.before.spent_outside_traps, trial.after.spent_outside_traps)
+pub spec fn Saving.is_between(self, before: Forecast, after: Forecast) -> Bool {
+  @outside_traps.is_difference(before.spent_outside_traps, after.spent_outside_traps)
+    and @makes_cost_finite
+      == (before.trap_chance.numerator.value() > 0 and after.trap_chance.numerator.value() <= 0)
 }
+
+spec fn Saving.is_positive(self) -> Bool {
+  @makes_cost_finite or @outside_traps.numerator.value() > 0
+}
+
+spec fn Saving.is_at_most(self, other: Saving) -> Bool {
+  if @makes_cost_finite == other.makes_cost_finite {
+    @outside_traps.is_at_most(other.outside_traps)
+  } else {
+    other.makes_cost_finite
+  }
+}
+
+spec fn saves(trial: Trial, saving: Saving) -> Bool { saving.is_between(trial.before, trial.after) }
 
 spec fn bears_out(trial: Trial, removal: Removal) -> Bool {
   match removal {
@@ -61,11 +77,26 @@ spec fn is_by_formula(
     :traps_more => determinant != 0 and not source.trap_chance.is_at_most(target.trap_chance)
     :saves(saving) => determinant != 0
       and source.trap_chance.is_at_most(target.trap_chance)
-      and saving.is_ratio(
+      and saving.outside_traps.is_ratio(
         today.flow.rate(from) * count * extra_cost,
         determinant * today.spent_outside_traps.denominator.value(),
       )
+      and saving.makes_cost_finite
+        == is_all_the_risk(today.flow.rate(from) * count, determinant, source, target, today)
   }
+}
+
+spec fn is_all_the_risk(
+  taken: Int,
+  determinant: Int,
+  source: Forecast,
+  target: Forecast,
+  today: Forecast,
+) -> Bool {
+  opaque
+  trapped = today.trap_chance.numerator.value()
+  extra_risk = target.trap_chance.numerator.value() - source.trap_chance.numerator.value()
+  trapped > 0 and taken * extra_risk == determinant * trapped
 }
 
 proof fn the_formula_is_right(trial: Trial, source: Forecast, target: Forecast, removal: Removal) {
@@ -112,10 +143,21 @@ proof fn the_formula_is_right(trial: Trial, source: Forecast, target: Forecast, 
       determinant,
       before.spent_outside_traps,
       after.spent_outside_traps,
-      saving,
+      saving.outside_traps,
       trial.avoided(),
       before.flow.rate(trial.from) * count,
       extra_cost,
+    )
+    forecast.a_trap_chance_is_never_negative(trial.changed, after)
+    falls_to_zero(
+      old_scale,
+      new_scale,
+      determinant,
+      before.trap_chance.numerator.value(),
+      after.trap_chance.numerator.value(),
+      trial.avoided(),
+      before.flow.rate(trial.from) * count,
+      target.trap_chance.numerator.value() - source.trap_chance.numerator.value(),
     )
   }
 }
@@ -129,7 +171,7 @@ proof fn the_formula_finds_a_new_trap(trial: Trial, source: Forecast, target: Fo
   forecast.the_only_way_out_is_taken(trial, source, target)
 }
 
-// The next two lemmas are plain arithmetic.
+// The next three lemmas are plain arithmetic.
 proof fn compare_chances(
   old_scale: Int,
   new_scale: Int,
@@ -156,6 +198,24 @@ proof fn compare_chances(
   prove source.is_at_most(target) == (source.numerator.value() <= target.numerator.value())
 }
 
+proof fn falls_to_zero(
+  old_scale: Int,
+  new_scale: Int,
+  determinant: Int,
+  before: Int,
+  after: Int,
+  avoided: Int,
+  taken: Int,
+  extra_risk: Int,
+) {
+  require old_scale > 0, new_scale > 0, determinant != 0
+  require new_scale * before - old_scale * after == avoided * extra_risk
+  require avoided * determinant == new_scale * taken
+  claim (after == 0) == (taken * extra_risk == determinant * before)
+
+  prove old_scale * determinant * after == new_scale * (determinant * before - taken * extra_risk)
+}
+
 proof fn subtract_costs(
   old_scale: Int,
   new_scale: Int,
@@ -179,7 +239,7 @@ proof fn subtract_costs(
 
 // Remove any rework step, and solve the chain again. Unless that traps more tickets, it saves no
 // more than the advised step does, or nothing if none is advised.
-pub proof fn no_removal_beats_the_advice(trial: Trial, saving: Fraction) {
+pub proof fn no_removal_beats_the_advice(trial: Trial, saving: Saving) {
   spec solution = trial.original
 
   require is_rework(solution.chain, trial.from, trial.to),
@@ -192,7 +252,7 @@ pub proof fn no_removal_beats_the_advice(trial: Trial, saving: Fraction) {
       and advise(solution, steps) returns advice {
     match advice {
       some(given) => saving.is_at_most(given.best.saving)
-      none => saving.numerator.value() <= 0
+      none => not saving.is_positive()
     }
   }
 
@@ -205,10 +265,13 @@ pub proof fn no_removal_beats_the_advice(trial: Trial, saving: Fraction) {
       prove bears_out(trial, step.removal)
       if step.removal is :saves(listed) {
         fraction.a_difference_is_unique(
-          saving, listed, today.spent_outside_traps, trial.after.spent_outside_traps,
+          saving.outside_traps, listed.outside_traps, today.spent_outside_traps,
+          trial.after.spent_outside_traps,
         )
         if advice is some(given) {
-          fraction.order_is_transitive(saving, listed, given.best.saving)
+          fraction.order_is_transitive(
+            saving.outside_traps, listed.outside_traps, given.best.saving.outside_traps,
+          )
         }
       }
     }
@@ -228,5 +291,27 @@ pub proof fn no_removal_costs_less_than_the_advice(trial: Trial, cost: Fraction)
       and find_steps(solution) returns steps
       and advise(solution, steps) returns advice {
     (advice?.after else today).cost() is some(advised) and advised.is_at_most(cost)
+  }
+
+  if solution.for_new_ticket() returns today
+      and is_comparable(trial, solution, today)
+      and find_steps(solution) returns steps
+      and advise(solution, steps) returns advice {
+    forecast.a_trap_chance_is_never_negative(solution, today)
+    prove traps_no_more(trial)
+    found = steps.first_where(step => step.from == trial.from and step.to == trial.to)
+    if found is some(step) {
+      prove bears_out(trial, step.removal)
+      if step.removal is :saves(listed) {
+        spent = today.spent_outside_traps
+        fraction.a_difference_gives_the_order(listed.outside_traps, spent, cost)
+        if advice is some(given) {
+          fraction.a_larger_difference_leaves_less(
+            spent, listed.outside_traps, cost, given.best.saving.outside_traps,
+            given.after.spent_outside_traps,
+          )
+        }
+      }
+    }
   }
 }
