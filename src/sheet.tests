@@ -30,3 +30,9 @@ test "any other row needs a cell for each column" {
   expect rows("ticket,stage,note\n{each("1", "1,a", "1,a,x,", ",,,x")}\n")
     == "refused at 2: {csv.ErrorKind.wrong_cell_count.message()}"
 }
+
+test "spaces around a quoted cell are dropped" {
+  expect rows("ticket, stage\n1, \"on hold, legal\"\n\"2\" ,\t\"a\" \r\n")
+    == "2: 1|on hold, legal; 3: 2|a"
+  expect rows("{each("", "\u{feff}")}{each("", " ")}\"ticket\", \"stage\"\n1,a") == "2: 1|a"
+}
