@@ -9,9 +9,10 @@ pub data Problem { line: Int?, message: Text }
 // Other columns are ignored, and so are rows that have nothing in them.
 pub fn each_row(contents: [u8], columns: [Str], visit: fn(Int, [Str]) fails Problem) {
   text = contents.utf8() else fail Problem { line: none, message: "the file isn't UTF-8" }
+  strict = csv.repair(text, ',', csv.Leniency { trim_around_quotes: true })
 
   // A `csv.named_reader` would refuse a line of spaces, and a repeat among the ignored columns.
-  var reader = csv.reader(text, ',')
+  var reader = csv.reader(strict, ',')
   var names = List<Text>()
   if next_filled_row(edit reader) {
     names = reader.row.map(name => unicode.trim(name).lower_ascii())

@@ -36,3 +36,14 @@ test "spaces around a quoted cell are dropped" {
     == "2: 1|on hold, legal; 3: 2|a"
   expect rows("{each("", "\u{feff}")}{each("", " ")}\"ticket\", \"stage\"\n1,a") == "2: 1|a"
 }
+
+test "a misplaced quote is refused, on its own line" {
+  cell = each("27\" screen", " \"a\" b", " \"a\" \"b\"", " \"a")
+  expect rows("ticket,stage\n1, \"two\nlines\" \n2,{cell}\n3,c\n").starts_with("refused at 4: ")
+}
+
+test "any quoted cell is read as it was written" (cell: Text, is_padded: Bool) {
+  pad = if is_padded { " " } else { "" }
+  quoted = "{pad}\"{cell.replace("\"", "\"\"")}\"{pad}"
+  expect rows("stage,ticket,note\n{quoted},1,{quoted}\n") == "2: 1|{unicode.trim(cell)}"
+}
