@@ -70,7 +70,7 @@ pub fn Flow.is_balanced(self, moves: [List<Size>]) -> Bool {
   true
 }
 
-fn Flow.count_arrivals(self, moves: [List<Size>], stage: Size) -> Integer {
+pub fn Flow.count_arrivals(self, moves: [List<Size>], stage: Size) -> Integer {
   proved require @fits(moves) and stage < moves.size
   claim result.value() == @arrivals(moves, stage)
 

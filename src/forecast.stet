@@ -16,10 +16,12 @@ import ./outcomes { Outcomes, is_in_trap }
 import ./routes { reaches }
 
 // `moves` is the chain's counts without the moves inside traps, so tickets stop at every outcome.
+// `inverse` has a row and a column for each of the `passing` stages, and none for the outcomes.
 pub type Solution {
   pub readonly chain: Chain,
   pub readonly outcomes: Outcomes,
   moves: List<List<Size>>,
+  passing: List<Size>,
   inverse: matrix.Inverse,
 }
   claim @outcomes.agree_with(@chain) and is_square(@moves, @chain.size())
@@ -54,25 +56,24 @@ pub fn solve(chain: Chain) -> Solution {
   claim result.chain == chain
 
   outcomes = Outcomes.find(chain)
-  var moves = List<List<Size>>()
+  var moves = List<List<Size>>(), passing = List<Size>()
   for stage, counts in chain.counts {
     if outcomes.is_passing(stage) {
       if counts.sum() == 0 { panic("a work stage with no move out is a trap") }
       moves.push(counts)
+      passing.push(stage)
     } else {
       moves.push(List.filled(counts.size, 0))
     }
   }
 
-  inverse = matrix.invert(List.filled_by(moves.size, stage => coefficients(stage, moves[stage])))
-  Solution { chain, outcomes, moves, inverse }
+  inverse = matrix.invert(passing.map(stage => coefficients(stage, moves[stage], passing)))
+  Solution { chain, outcomes, moves, passing, inverse }
 }
 
-// Returns what a stage's rate adds to each balance equation, as visits minus arrivals.
-fn coefficients(stage: Int, moves: [Size]) -> List<Integer> {
-  var row = moves.map(count => Integer.from_int(-count))
-  row[stage] = row[stage].add_int(max(moves.sum(), 1))
-  row
+// Returns what a stage's rate adds to each passing stage's equation, as visits minus arrivals.
+fn coefficients(stage: Size, moves: [Size], passing: [Size]) -> List<Integer> {
+  passing.map(to => Integer.from_int((if to == stage { moves.sum() } else { 0 }) - moves[to]))
 }
 
 pub fn Solution.from_stage(self, stage: Size) -> Forecast {
@@ -201,14 +202,19 @@ fn Solution.checked_flow(self, starts: [Size]) -> Flow {
   claim result.starts == starts and result.scale == @inverse.determinant and result.balances(@moves)
 
   var rates = List.filled(starts.size, Integer.from_int(0))
-  for start, count in starts {
-    if count == 0 { continue }
-    for stage in 0..rates.size {
-      rates[stage] = rates[stage].add(@inverse.rows[start][stage].mul_int(count))
+  for row, start in @passing {
+    if starts[start] == 0 { continue }
+    for column, stage in @passing {
+      rates[stage] = rates[stage].add(@inverse.rows[row][column].mul_int(starts[start]))
     }
   }
 
-  flow = Flow { starts, rates, scale: @inverse.determinant }
+  // Nothing leaves an outcome, so its rate is just what arrives there.
+  var flow = Flow { starts, rates, scale: @inverse.determinant }
+  for stage in 0..starts.size {
+    if not @outcomes.is_passing(stage) { flow.rates[stage] = flow.count_arrivals(@moves, stage) }
+  }
+
   if not flow.is_balanced(@moves) { panic("the inverse solves the balance equations") }
   flow
 }

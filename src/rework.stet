@@ -153,10 +153,15 @@ pub fn find_steps(solution: Solution) -> List<Step> {
     }
   }
 
-  from_stage = List.filled_by(solution.chain.size(), stage => solution.from_stage(stage))
+  from_stage: List<Forecast?> = List.filled_by(solution.chain.size(), stage => {
+    if solution.outcomes.is_passing(stage) { solution.from_stage(stage) } else { none }
+  })
+
   new_ticket = solution.for_new_ticket()
   rework_moves(solution).map(((from, to)) => {
-    try_removing(solution, from, to, from_stage[from], from_stage[to], new_ticket)
+    source = from_stage[from] else panic("a rework step leaves a passing stage")
+    target = from_stage[to] else panic("a rework step stays on its loop")
+    try_removing(solution, from, to, source, target, new_ticket)
   })
 }
 
