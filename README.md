@@ -65,8 +65,8 @@ The proofs are about runs that finish. If a check fails, the program stops befor
 
 **Proved**
 - *Counting.* A ticket's history is its own rows in their order, however they're mixed with others.
-  Leaving out the unvisited stages changes no visit's stage or cost. Each move in the histories is
-  counted once, and no other move is counted.
+  Just the unvisited work stages are left out, which changes no visit's stage or cost, and keeps the
+  others in order. Each move in the histories is counted once, and no other move is counted.
 - *Endings.* Only a stage that's listed as an ending is counted as one, wherever a history stops.
 - *Traps.* A work stage is counted as trapped exactly if everywhere that it leads to leads back to
   it. A trap holds just the stages that can be reached from it, so it has no way out, and separate

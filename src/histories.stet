@@ -102,6 +102,34 @@ spec fn are_distinct(stages: [Stage]) -> Bool {
   }
 }
 
+spec fn was_visited(histories: [History], stage: Int) -> Bool {
+  any history in histories {
+    any visit in history { visit == stage }
+  }
+}
+
+fn find_visited(stage_count: Size, histories: [History]) -> List<Bool> {
+  claim result.size == stage_count
+  claim every stage, is_visited in result { is_visited == was_visited(histories, stage) }
+
+  var flags = List.filled(stage_count, false)
+  for history in histories {
+    for stage in history { flags[stage] = true }
+  }
+
+  flags
+}
+
+spec fn kept_stages(listed: [Stage], histories: [History]) -> [Stage] {
+  last = listed.last() else return []
+  earlier = kept_stages(listed[..listed.size - 1], histories)
+  if last.kind is :ending or was_visited(histories, listed.size - 1) {
+    earlier + [last]
+  } else {
+    earlier
+  }
+}
+
 fn without_unvisited(listed: Process, take histories: List<History>) -> Records {
   // Each visit is still to the same stage, at the same cost, and no stage is split in two.
   claim result.process.cost_scale == listed.cost_scale
@@ -113,14 +141,14 @@ fn without_unvisited(listed: Process, take histories: List<History>) -> Records 
     }
   }
 
-  var is_visited = List.filled(listed.stages.size, false)
-  for history in histories {
-    for stage in history { is_visited[stage] = true }
-  }
+  // Just the unvisited work stages go. The rest keep their order, which decides what's rework.
+  claim result.process.stages == kept_stages(listed.stages, old histories)
 
+  is_visited = find_visited(listed.stages.size, histories)
   var stages = List<Stage>(), unvisited = List<Text>(), new_positions = List<Size?>()
   for position, stage in listed.stages {
     invariant new_positions.size == position
+    invariant stages == kept_stages(listed.stages[..position], histories)
     invariant every before, after in new_positions {
       if after is some(at) { at < stages.size and stages[at] == listed.stages[before] }
     }
