@@ -80,18 +80,17 @@ chain's balance equations exactly. The check is proved, and so is this, of answe
 - A forecast from a stage starts there, and one for a new ticket starts where past tickets did.
 - The chances of all endings and traps total exactly one.
 - A ticket gets a finite cost exactly if observed moves can't take it into a trap.
-- For each rework step that a new ticket can take, the verdict is what you'd get by removing just
-  that move and solving again: the same saving, more tickets trapped, or no way out.
-- So none of those steps can be removed at a greater saving than the advised one, or at any saving
-  if none is advised, without trapping more tickets.
+- For each rework step, the verdict is what you'd get by removing just that move and solving again:
+  the same saving, more tickets trapped, or no way out.
+- So no rework step can be removed at a greater saving than the advised one, or at any saving if
+  none is advised, without trapping more tickets.
 
 The advised removal is also solved again from scratch, and has to give the same saving and trap no
-more tickets.
+more tickets. It's checked too that a new ticket can take each rework step, since a past one did.
 
 **Only tested**
 - Reading the files: the CSV, the stages and their costs, and handing on each row once.
 - That each proved part is given the one before's result, in `histories.read` and `report.write`.
-- That a new ticket can take every rework step, as it should, since a past ticket did.
 - The count of unfinished tickets, the list of unvisited stages, which of its stages a trap is named
   after, which steps tie, rounding and printing.
 - That the program finishes, and no check fails, on valid input.

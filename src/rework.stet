@@ -205,6 +205,8 @@ fn try_removing(
   proved require solution.gives(target) and target.flow.starts_only_at(to)
   claim result.from == from and result.to == to and result.is_right(solution, new_ticket)
 
+  if new_ticket.flow.rates[from].sign() <= 0 { panic("a new ticket can go where a past one did") }
+
   chain = solution.chain
   removal = apply_formula(
     from,

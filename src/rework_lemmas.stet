@@ -2,12 +2,8 @@
 // advice is right.
 part of rework
 
-// The trial is of a move that new tickets do make.
 spec fn is_comparable(trial: Trial, solution: Solution, today: Forecast) -> Bool {
-  trial.original == solution
-    and trial.before == today
-    and trial.is_fair()
-    and today.flow.rate(trial.from) > 0
+  trial.original == solution and trial.before == today and trial.is_fair()
 }
 
 spec fn traps_no_more(trial: Trial) -> Bool {
@@ -100,8 +96,8 @@ spec fn is_all_the_risk(
 }
 
 proof fn the_formula_is_right(trial: Trial, source: Forecast, target: Forecast, removal: Removal) {
-  require is_comparable(trial, trial.original, trial.before), trial.has_ends(source, target)
-  require not trial.makes_a_trap()
+  require trial.is_fair(), not trial.makes_a_trap(), trial.has_ends(source, target)
+  require trial.before.flow.rate(trial.from) > 0
 
   spec chain = trial.original.chain
   spec count = chain.counts[trial.from][trial.to]
