@@ -2,12 +2,17 @@
 
 ## Open questions about the spec
 - **What is a rework step?** Decided: a move on a loop after which a ticket can't get off that loop
-  without visiting the stage it just left, or one listed above that in the stages file.
+  without visiting the stage it just left, or one listed above that in the stages file. So a
+  detour such as review -> fix -> review is rework, but with fix listed last, one ticket abandoned
+  from fix makes it a step forward, and only fix -> review is then tried. The alternative is for the
+  owner to mark the rework stages or moves.
 - **What does removing one mean?** Decided: the move is never made, and the other moves out of its
   stage keep their proportions. That can send more tickets to a bad ending, so the new chances are
   printed beside the saving.
 - **What about a stage that only unfinished tickets reached, and none left?** It can't be an ending,
-  and the chances have to total one. Decided: it's a trap of one stage.
+  and the chances have to total one. Decided: it's a trap of one stage. So one open ticket at a new
+  stage makes a new ticket's cost not finite. The alternative is to call it unknown, or to leave out
+  the moves into that stage.
 - **What about a ticket that is reopened after an ending?** An ending is never left. Decided: the
   input is refused, rather than cut short or split in two.
 - **Which removal saves most when there's a trap, and so no finite cost?** Decided: one that
@@ -15,6 +20,8 @@
   outside traps, and one that would trap more tickets or make a new trap is never advised. One that
   traps fewer tickets, but still some, gets no credit for that. The alternative is to rank by the
   chance of a trap first.
+- **May a stage's name hold a tab or a line break?** Decided: yes, and each is printed as U+FFFD, so
+  two names that differ only in those look the same. The alternative is to refuse such names.
 
 ## Rules that must always hold
 1. From every stage, the chances of all endings and traps total exactly one.
@@ -31,6 +38,8 @@
   may be in any case, but stage names and ticket ids have to match exactly.
 - A column that's read can't be in the header twice, though others can. A row that has anything in it
   needs as many cells as the header.
+- A cell with a quote in it has to be quoted, even in a column that's ignored. Only plain spaces and
+  tabs may stand outside the quotes.
 - A stage in a history has to be in the stages file, and a cost can't be blank or negative.
 - A histories file with no tickets is refused. A stages file with no ending isn't: all ends in traps.
 - Two rows in a row for the same ticket and work stage are two visits, and so a rework step.

@@ -57,8 +57,9 @@ and 3 if the output couldn't be written.
 - If a removal keeps every new ticket out of the traps, it **makes the cost finite**, which beats any
   finite saving. Of several such removals, the one that leaves the lowest cost is advised.
 
-On four cores, ten million rows over 10 stages take 2 s and 400 MB. With every stage leading to
-every other, 100 stages take about a second, and 200 take 15 s.
+On four cores, ten million rows of two million tickets take 3 s and 600 MB. With every stage
+leading to every other, 100 stages take about a second, and 200 take 15 s. Memory grows with the
+square of the stages, including the endings: 2,000 endings take 170 MB, and 5,000 take 1 GB.
 
 ## How far to trust it
 The proofs are about runs that finish. If a check fails, the program stops before it prints anything.
@@ -72,7 +73,7 @@ The proofs are about runs that finish. If a check fails, the program stops befor
   it. A trap holds just the stages that can be reached from it, so it has no way out, and separate
   traps stay separate.
 - *Rework.* Every rework step outside a trap is found, and nothing else is called one. Of the savings
-  that were worked out, the advised one is the largest, and it's above zero.
+  that were worked out, the advised one is the largest, and it's above zero or makes the cost finite.
 
 **Checked on every run.** The matrix inverse isn't proved. Each answer from it has to meet the
 chain's balance equations exactly. The check is proved, and so is this, of answers that pass it:
@@ -81,9 +82,11 @@ chain's balance equations exactly. The check is proved, and so is this, of answe
 - The chances of all endings and traps total exactly one.
 - A ticket gets a finite cost exactly if observed moves can't take it into a trap.
 - For each rework step, the verdict is what you'd get by removing just that move and solving again:
-  the same saving, more tickets trapped, or no way out.
+  the same saving and whether the cost becomes finite, more tickets trapped, or no way out.
 - So no rework step can be removed at a greater saving than the advised one, or at any saving if
-  none is advised, without trapping more tickets.
+  none is advised, without trapping more tickets or making a new trap.
+- If a removal makes no new trap and leaves a new ticket a finite cost, then following the advice
+  leaves a finite cost that's no higher.
 
 The advised removal is also solved again from scratch, and has to give the same saving and trap no
 more tickets. It's checked too that a new ticket can take each rework step, since a past one did.
