@@ -142,8 +142,6 @@ proof fn positive_part_weighs_more(rates: [Int], positive: [Int], weights: [Int]
   claim every at in 0..rates.size {
     item(positive, at) * item(weights, at) <= weighted(positive, weights)
   }
-
-  no_term_exceeds_the_sum(rates.size, at => item(positive, at) * item(weights, at))
 }
 
 // `changed` is `moves` with one count set to zero.

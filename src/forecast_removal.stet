@@ -212,7 +212,6 @@ proof fn totals_without_the_move(
     fewer_leave(changed.moves, original.moves, from, to, stage)
   }
 
-  prove not changed.outcomes.has_trap_at(from) and not original.outcomes.has_trap_at(from)
   prove flow.visits(original.moves, from)
     == flow.visits(changed.moves, from) + flow.rate(from) * original.moves[from][to]
   sum_same(

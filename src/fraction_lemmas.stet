@@ -58,6 +58,8 @@ pub proof fn a_larger_difference_leaves_less(
   one_bottom = bottom * one_rest.denominator.value()
   other_bottom = bottom * other_rest.denominator.value()
   equals_keep_their_order(one, one_top, one_bottom, other, other_top, other_bottom)
+
+  // The whole's numerator cancels, which leaves just the order of the rests.
   prove other_top * one_bottom - one_top * other_bottom
     == bottom * bottom * (
       one_rest.numerator.value() * other_rest.denominator.value()

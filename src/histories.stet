@@ -148,7 +148,6 @@ fn without_unvisited(listed: Process, take histories: List<History>) -> Records 
   var stages = List<Stage>(), unvisited = List<Text>(), new_positions = List<Size?>()
   for position, stage in listed.stages {
     invariant new_positions.size == position
-    invariant stages == kept_stages(listed.stages[..position], histories)
     invariant every before, after in new_positions {
       if after is some(at) { at < stages.size and stages[at] == listed.stages[before] }
     }

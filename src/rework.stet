@@ -174,7 +174,6 @@ fn rework_moves(solution: Solution) -> List<(Size, Size)> {
   loops = routes.find_loops(chain)
   var moves = List<(Size, Size)>()
   for from, counts in chain.counts {
-    prove solution.outcomes.has_trap_at(from) == is_in_trap(chain, from)
     if not solution.outcomes.is_passing(from) { continue }
     is_off_loop = loops.map(first => first != loops[from])
     can_get_off = routes.find_leading(chain, is_off_loop, from + 1)

@@ -209,6 +209,7 @@ proof fn falls_to_zero(
   require avoided * determinant == new_scale * taken
   claim (after == 0) == (taken * extra_risk == determinant * before)
 
+  // This is the first equation, with `avoided` put in from the second.
   prove old_scale * determinant * after == new_scale * (determinant * before - taken * extra_risk)
 }
 
