@@ -1,17 +1,27 @@
 // Past tickets, and the stages that each of them visited.
+import ./onward
 import ./process { Process, Stage }
 import ./sheet { Problem }
 
 // The stages that one ticket visited, in order.
 pub type History = List<Size> where it.size > 0
 
-// `process` leaves out the work stages that no ticket visited, since nothing is known about them.
-// `unvisited` has their names.
-pub data Records { process: Process, histories: List<History>, unvisited: List<Text> }
+// `process` and `histories` leave out the work stages that no ticket visited, and those with no
+// onward route, since nothing is known about what follows them.
+pub data Records {
+  process: Process,
+  histories: List<History>,
+  ticket_count: Size,  // including the tickets that start at a stage that's left out
+  unvisited: List<Text>,
+  no_onward_route: List<LeftOut>,
+}
 
-// Returns how many tickets haven't reached an ending.
-pub fn Records.unfinished(self) -> Int {
-  @histories.count(history => @process.stages[history[history.size - 1]].kind is :work)
+// A stage, and how many tickets visited it.
+pub data LeftOut { name: Text, tickets: Size }
+
+// Returns how many tickets have reached an ending.
+pub fn Records.finished(self) -> Int {
+  @histories.count(history => @process.stages[history[history.size - 1]].kind is :ending)
 }
 
 // Reads a histories file, which has the columns ticket and stage, and a row for each visit.
@@ -23,7 +33,32 @@ pub fn read(contents: [u8], listed: Process) -> Records {
 
   if tickets.by_id.is_empty() { fail Problem { line: none, message: "there are no tickets" } }
 
-  without_unvisited(listed, tickets.by_id.values())
+  records = Records(listed, tickets.by_id.values())
+  if records.histories.is_empty() {
+    fail Problem { line: none, message: "no ticket has an onward route" }
+  }
+
+  records
+}
+
+fn Records.new(listed: Process, take histories: List<History>) -> Records {
+  ticket_count = histories.size
+  has_route = onward.find_routes(listed, histories)
+
+  // A stage with no onward route is on no loop, so each visit to it is by another ticket.
+  visits = count_visits(listed.stages.size, histories)
+  var unvisited = List<Text>(), no_onward_route = List<LeftOut>()
+  for position, stage in listed.stages {
+    if has_route[position] { continue }
+    if visits[position] == 0 {
+      unvisited.push(stage.name)
+    } else {
+      no_onward_route.push(LeftOut { name: stage.name, tickets: visits[position] })
+    }
+  }
+
+  (process, kept) = without_unvisited(listed, onward.cut_off(histories, has_route))
+  Records { process, histories: kept, ticket_count, unvisited, no_onward_route }
 }
 
 data Row { ticket: Text, stage: Size }
@@ -108,16 +143,16 @@ spec fn was_visited(histories: [History], stage: Int) -> Bool {
   }
 }
 
-fn find_visited(stage_count: Size, histories: [History]) -> List<Bool> {
+fn count_visits(stage_count: Size, histories: [History]) -> List<Size> {
   claim result.size == stage_count
-  claim every stage, is_visited in result { is_visited == was_visited(histories, stage) }
+  claim every stage, count in result { (count > 0) == was_visited(histories, stage) }
 
-  var flags = List.filled(stage_count, false)
+  var visits = List<Size>.filled(stage_count, 0)
   for history in histories {
-    for stage in history { flags[stage] = true }
+    for stage in history { visits[stage] += 1 }
   }
 
-  flags
+  visits
 }
 
 spec fn kept_stages(listed: [Stage], histories: [History]) -> [Stage] {
@@ -130,22 +165,22 @@ spec fn kept_stages(listed: [Stage], histories: [History]) -> [Stage] {
   }
 }
 
-fn without_unvisited(listed: Process, take histories: List<History>) -> Records {
+fn without_unvisited(listed: Process, take histories: List<History>) -> (Process, List<History>) {
   // Each visit is still to the same stage, at the same cost, and no stage is split in two.
-  claim result.process.cost_scale == listed.cost_scale
-  claim if are_distinct(listed.stages) { are_distinct(result.process.stages) }
-  claim result.histories.size == (old histories).size
+  claim result.0.cost_scale == listed.cost_scale
+  claim if are_distinct(listed.stages) { are_distinct(result.0.stages) }
+  claim result.1.size == (old histories).size
   claim every ticket, before in old histories {
-    result.histories[ticket].size == before.size and every visit, stage in before {
-      result.process.stages[result.histories[ticket][visit]] == listed.stages[stage]
+    result.1[ticket].size == before.size and every visit, stage in before {
+      result.0.stages[result.1[ticket][visit]] == listed.stages[stage]
     }
   }
 
   // Just the unvisited work stages go. The rest keep their order, which decides what's rework.
-  claim result.process.stages == kept_stages(listed.stages, old histories)
+  claim result.0.stages == kept_stages(listed.stages, old histories)
 
-  is_visited = find_visited(listed.stages.size, histories)
-  var stages = List<Stage>(), unvisited = List<Text>(), new_positions = List<Size?>()
+  visits = count_visits(listed.stages.size, histories)
+  var stages = List<Stage>(), new_positions = List<Size?>()
   for position, stage in listed.stages {
     invariant new_positions.size == position
     invariant every before, after in new_positions {
@@ -158,18 +193,17 @@ fn without_unvisited(listed: Process, take histories: List<History>) -> Records 
       }
     }
 
-    if is_visited[position] or stage.kind is :ending {
+    if visits[position] > 0 or stage.kind is :ending {
       new_positions.push(stages.size)
       stages.push(stage)
     } else {
       new_positions.push(none)
-      unvisited.push(stage.name)
     }
   }
 
   for edit history in histories { renumber(edit history, new_positions) }
 
-  Records { process: Process { ..listed, stages }, histories, unvisited }
+  (Process { ..listed, stages }, histories)
 }
 
 spec fn is_renumbered(before: [Size], after: [Size], new_positions: [Size?]) -> Bool {

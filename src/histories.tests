@@ -20,6 +20,21 @@ test "a work stage that nobody visited is set aside, and an ending is kept" {
   expect records.histories == [[0, 1]]
 }
 
+test "a stage with no onward route is cut off, and its tickets are still counted" {
+  records = read_rows("a,triage\na,legal\nb,legal\nc,triage\nc,solved\n")
+  expect records.process.stages.map(stage => stage.name) == ["triage", "solved", "abandoned"]
+  expect records.histories == [[0], [0, 1]]
+  expect records.no_onward_route == [LeftOut { name: "legal", tickets: 2 }]
+  expect records.unvisited.is_empty()
+  expect (records.ticket_count, records.finished()) == (3, 1)
+}
+
+test "some ticket has to have an onward route" {
+  expect refusal(each("a,triage", "a,triage\na,legal\nb,legal"))
+    == "0: no ticket has an onward route"
+  expect refusal(each("a,triage\na,triage", "a,triage\nb,solved")) == "accepted"
+}
+
 test "a ticket can't go on after an ending" {
   next = each("triage", "solved", "abandoned")
   expect refusal("a,solved\nb,triage\na,{next}")

@@ -62,6 +62,14 @@ fn Model.is_visited(self, stage: Int) -> Bool {
   @starts[stage] > 0 or @counts.any(row => row[stage] > 0)
 }
 
+fn Model.is_on_a_loop(self, stage: Int) -> Bool {
+  @all().any(next => @counts[stage][next] > 0 and @reached(next).has(stage))
+}
+
+fn Model.has_no_onward_route(self, stage: Int) -> Bool {
+  @is_visited(stage) and not @reached(stage).any(other => @is_ending(other) or @is_on_a_loop(other))
+}
+
 fn Model.is_trapped(self, stage: Int) -> Bool {
   not @is_ending(stage) and @reached(stage).all(other => @reached(other).has(stage))
 }
@@ -239,14 +247,11 @@ fn Model.observed_moves(self) -> Text {
 }
 
 fn Model.trap_line(self, first: Int) -> Text {
-  if @counts[first].sum() == 0 {
-    "Trap at {@name(first)}: unfinished histories stop here, and no ticket was seen to leave\n"
-  } else {
-    "Trap at {@name(first)}: a loop with no way out, made of {@names(@reached(first))}\n"
-  }
+  expect @is_on_a_loop(first)
+  "Trap at {@name(first)}: a loop with no way out, made of {@names(@reached(first))}\n"
 }
 
-pub fn report(stages: [Stage], visits: [Visit]) -> Text {
+fn Model.new(stages: [Stage], visits: [Visit]) -> Model {
   zeros = List.filled(stages.size, 0)
   var model = Model { stages, counts: List.filled(stages.size, zeros), starts: zeros }
   for at, visit in visits {
@@ -257,18 +262,38 @@ pub fn report(stages: [Stage], visits: [Visit]) -> Text {
     }
   }
 
-  tickets = model.starts.sum()
-  finished = visits.count(visit => model.is_ending(visit.stage))
-  var opening = "Tickets: {tickets} ({finished} finished, {tickets - finished} unfinished)\n"
-  work = model.all().filter(stage => not model.is_ending(stage))
-  unvisited = work.filter(stage => not model.is_visited(stage))
-  if not unvisited.is_empty() {
-    opening += "Never visited, so left out: {model.names(unvisited)}\n"
+  model
+}
+
+fn Model.opening(self, visits: [Visit]) -> Text {
+  tickets = @starts.sum()
+  finished = visits.count(visit => @is_ending(visit.stage))
+  var text = "Tickets: {tickets} ({finished} finished, {tickets - finished} unfinished)\n"
+  unvisited = @all().filter(stage => not @is_ending(stage) and not @is_visited(stage))
+  if not unvisited.is_empty() { text += "Never visited, so left out: {@names(unvisited)}\n" }
+
+  var left_out = List<Text>()
+  for stage in @all().filter(at => @has_no_onward_route(at)) {
+    visitors = Set.of(visits.filter(visit => visit.stage == stage).map(visit => visit.ticket)).size
+    left_out.push("{@name(stage)} ({visitors} ticket{if visitors > 1 { "s" } else { "" }})")
   }
 
+  if not left_out.is_empty() {
+    text += "No onward route seen, so left out: {left_out.join(", ")}\n"
+  }
+
+  text
+}
+
+// Returns the report, or the reason that there's none.
+pub fn report(stages: [Stage], visits: [Visit]) -> Text {
+  whole = Model(stages, visits)
+  model = Model(stages, visits.filter(visit => not whole.has_no_onward_route(visit.stage)))
+  if model.starts.sum() == 0 { return "no ticket has an onward route" }
+
   traps = model.traps().map(first => model.trap_line(first)).join("")
-  var sections: List<Text> = [opening, model.observed_moves(), traps]
-  for from in work.filter(stage => model.is_visited(stage)) {
+  var sections: List<Text> = [whole.opening(visits), model.observed_moves(), traps]
+  for from in model.all().filter(stage => not model.is_ending(stage) and model.is_visited(stage)) {
     starts = model.all().map(stage => if stage == from { 1 } else { 0 })
     sections.push(model.forecast("From {model.name(from)}", starts))
   }

@@ -30,3 +30,19 @@ fn distinct_moves(histories: [History]) -> Set<(Size, Size)> {
 
   moves
 }
+
+// Cuts off the visits to stages with no onward route, and drops the tickets that start at one. Such
+// a stage leads only to others, so those visits are all at the end of a history.
+pub fn cut_off(take histories: List<History>, has_route: [Bool]) -> List<History> {
+  var kept = List<History>()
+  for history in take histories {
+    if has_route[history[0]] { kept.push(cut_short(history, has_route)) }
+  }
+
+  kept
+}
+
+fn cut_short(take history: History, has_route: [Bool]) -> History {
+  while not has_route[history[history.size - 1]] { history.truncate(history.size - 1) }
+  history
+}

@@ -4,8 +4,9 @@ part outcomes_lemmas
 import ./chain { Chain }
 import ./routes { holds_along, leads_through, leads_to_itself, reaches, routes_join, share_a_loop }
 
-// A trap is a group of work stages that all lead to each other and to nowhere else. It may be one
-// stage with no move out at all. It's known by its first stage.
+// A trap is a group of work stages that all lead to each other and to nowhere else. It's known by
+// its first stage. In the records it's always a loop, but removing a move can leave a stage with no
+// move out at all, and that counts too.
 pub type Outcome = ending(Size) | trap(first: Size)
 
 // `of_stage` has a position in `all` for each stage that's part of an outcome, and none for each

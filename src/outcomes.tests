@@ -23,8 +23,17 @@ test "a loop with no way out is a trap, and the way into it isn't" {
   expect traps("abdb acec") == ["bd", "ce"]
 }
 
-test "where an unfinished history stops is never an ending" {
-  expect traps("aY ab") == ["b"]
-  expect traps("a") == ["a"]
-  expect Outcomes.find(chain_of("aY ab")).all == [:trap(1), :ending(2), :ending(3)]
+test "where an unfinished history stops is never an ending, nor by itself a trap" {
+  expect traps("aY ab").is_empty()
+  expect Outcomes.find(chain_of("aY ab")).all == [:ending(1), :ending(2)]
+}
+
+test "a loop whose only exits have no onward route is a trap" {
+  expect traps("aY abcbcde") == ["bc"]
+  expect traps("aab") == ["a"]
+}
+
+test "a stage whose only move is removed isn't an ending" {
+  expect Outcomes.find(chain_of("aY abY").without_move(1, 2)).all
+    == [:trap(1), :ending(2), :ending(3)]
 }

@@ -33,11 +33,19 @@ pub fn write(records: Records) -> Text {
 }
 
 fn describe_tickets(records: Records) -> Text {
-  total = records.histories.size
-  unfinished = records.unfinished()
-  var text = "Tickets: {total} ({total - unfinished} finished, {unfinished} unfinished)\n"
+  total = records.ticket_count
+  finished = records.finished()
+  var text = "Tickets: {total} ({finished} finished, {total - finished} unfinished)\n"
   if not records.unvisited.is_empty() {
     text += line("Never visited, so left out: {records.unvisited.join(", ")}")
+  }
+
+  if not records.no_onward_route.is_empty() {
+    stages = records.no_onward_route.map(stage => {
+      "{stage.name} ({stage.tickets} {if stage.tickets == 1 { "ticket" } else { "tickets" }})"
+    })
+
+    text += line("No onward route seen, so left out: {stages.join(", ")}")
   }
 
   text
@@ -61,14 +69,8 @@ fn describe_traps(chain: Chain, outcomes: Outcomes) -> Text {
   var text = ""
   for at, outcome in outcomes.all {
     :trap(first) = outcome else continue
-    reason = if chain.departures(first) == 0 {
-      "unfinished histories stop here, and no ticket was seen to leave"
-    } else {
-      members = outcomes.members(at).map(stage => "{chain.name(stage)}")
-      "a loop with no way out, made of {members.join(", ")}"
-    }
-
-    text += line("Trap at {chain.name(first)}: {reason}")
+    members = outcomes.members(at).map(stage => "{chain.name(stage)}").join(", ")
+    text += line("Trap at {chain.name(first)}: a loop with no way out, made of {members}")
   }
 
   text

@@ -3,28 +3,38 @@ import ./model
 import ./process
 import ./samples { records_of }
 
-fn report(words: Str) -> Text { write(records_of(words)) }
+// Returns the report, or the reason that there's none.
+fn report(words: Str) -> Text {
+  write(records_of(words)) catch problem { problem.message }
+}
 
 test "unfinished tickets are counted, and traps are named" {
   expect report("aY abcb ad").starts_with("""
     Tickets: 3 (1 finished, 2 unfinished)
     Never visited, so left out: e
+    No onward route seen, so left out: d (1 ticket)
 
     Observed moves
-      a -> b   33.33%  1 of 3
-      a -> d   33.33%  1 of 3
-      a -> Y   33.33%  1 of 3
+      a -> b   50.00%  1 of 2
+      a -> Y   50.00%  1 of 2
       b -> c  100.00%  1 of 1
       c -> b  100.00%  1 of 1
 
     Trap at b: a loop with no way out, made of b, c
-    Trap at d: unfinished histories stop here, and no ticket was seen to leave
+
+    From a
     """)
 }
 
+test "stages with no onward route are named in order, each with its tickets" {
+  expect report("aY adc {"d ".repeat(1200)}")
+    .contains("\nNo onward route seen, so left out: c (1 ticket), d (1201 tickets)\n\n")
+}
+
 test "a stage's name can't control the terminal" {
-  var records = records_of("aba")
+  var records = records_of("aba c")
   records.process.stages[0].name = "\u{1b}[2J"
+  records.no_onward_route[0].name = "\u{1b}[2J"
   expect not write(records).contains("\u{1b}")
 }
 
@@ -203,8 +213,12 @@ fn expect_model_report(listed: [Listed], visits: [model.Visit]) {
   }
 
   rows = visits.map(visit => "{visit.ticket},s{visit.stage}\n").join("")
-  records = histories.read("ticket,stage\n{rows}", process.read(stages_file))
-  expect write(records) == model.report(stages, visits)
+  contents = "ticket,stage\n{rows}"
+  text = write(histories.read(contents, process.read(stages_file))) catch problem {
+    problem.message
+  }
+
+  expect text == model.report(stages, visits)
 }
 
 // Three tickets are open at a time, so their rows are mixed. Each stage has only a few moves, so
