@@ -62,3 +62,362 @@ test "a damaged file gives a report or a mistake" (is_in_stages: Bool, position:
     expect result.exit_code == if result.stdout.is_empty() { 1 } else { 0 }
   })
 }
+
+const desk = """
+  stage,kind,cost
+  triage,work,5
+  repair,work,40
+  review,work,12.50
+  legal,work,300
+  solved,ending,0
+  abandoned,ending,0
+  """
+
+// Each of `routes` is one ticket's stages, with spaces between them.
+fn expect_result(stages_file: Str, routes: [Str], expected: CommandResult) {
+  var rows = "ticket,stage\n"
+  for ticket, route in routes {
+    for stage in route.words() { rows += "T{ticket + 1},{stage}\n" }
+  }
+
+  with_tool(() => {
+    scenarios.write_file("stages.csv", stages_file)
+    scenarios.write_file("tickets.csv", rows)
+    expect run_command("stages.csv tickets.csv") == expected
+  })
+}
+
+test "one open ticket at a new stage doesn't spoil the forecast" with scenarios {
+  routes: List<Str> = [
+    "triage repair review solved",
+    "triage repair review repair review solved",
+    "triage abandoned",
+    "triage repair review legal",
+  ]
+  stdout = """
+    Tickets: 4 (3 finished, 1 unfinished)
+    No onward route seen, so left out: legal (1 ticket)
+
+    Observed moves
+      triage -> repair      75.00%  3 of 4
+      triage -> abandoned   25.00%  1 of 4
+      repair -> review     100.00%  4 of 4
+      review -> repair      33.33%  1 of 3
+      review -> solved      66.67%  2 of 3
+
+    From triage
+      ends in solved     75.00%  3/4
+      ends in abandoned  25.00%  1/4
+      visits to triage     1.00  1
+      visits to repair     1.13  9/8
+      visits to review     1.13  9/8
+      expected cost       64.06  1025/16
+
+    From repair
+      ends in solved     100.00%  1
+      ends in abandoned    0.00%  0
+      visits to repair      1.50  3/2
+      visits to review      1.50  3/2
+      expected cost        78.75  315/4
+
+    From review
+      ends in solved     100.00%  1
+      ends in abandoned    0.00%  0
+      visits to repair      0.50  1/2
+      visits to review      1.50  3/2
+      expected cost        38.75  155/4
+
+    For a new ticket
+      ends in solved     75.00%  3/4
+      ends in abandoned  25.00%  1/4
+      visits to triage     1.00  1
+      visits to repair     1.13  9/8
+      visits to review     1.13  9/8
+      expected cost       64.06  1025/16
+
+    Saving per new ticket, if one rework step is removed
+      review -> repair  19.69  315/16
+
+    Best step to remove: review -> repair, saving 19.69 per new ticket
+
+    For a new ticket, without review -> repair
+      ends in solved     75.00%  3/4
+      ends in abandoned  25.00%  1/4
+      expected cost       44.38  355/8
+
+    """
+  expect_result(desk, routes, CommandResult { stdout })
+}
+
+test "a stage that leads only to stages with no onward route is left out too" with scenarios {
+  listed = """
+    stage,kind,cost
+    triage,work,5
+    counsel,work,500
+    audit,work,9
+    legal,work,300
+    solved,ending,1
+    """
+  routes: List<Str> = [
+    "triage solved",
+    "triage triage solved",
+    "triage legal counsel",
+    "legal",
+    "triage legal",
+    "triage",
+  ]
+  stdout = """
+    Tickets: 6 (2 finished, 4 unfinished)
+    Never visited, so left out: audit
+    No onward route seen, so left out: counsel (1 ticket), legal (3 tickets)
+
+    Observed moves
+      triage -> triage  33.33%  1 of 3
+      triage -> solved  66.67%  2 of 3
+
+    From triage
+      ends in solved    100.00%  1
+      visits to triage     1.50  3/2
+      expected cost        8.50  17/2
+
+    For a new ticket
+      ends in solved    100.00%  1
+      visits to triage     1.50  3/2
+      expected cost        8.50  17/2
+
+    Saving per new ticket, if one rework step is removed
+      triage -> triage  2.50  5/2
+
+    Best step to remove: triage -> triage, saving 2.50 per new ticket
+
+    For a new ticket, without triage -> triage
+      ends in solved  100.00%  1
+      expected cost      6.00  6
+
+    """
+  expect_result(listed, routes, CommandResult { stdout })
+}
+
+test "a stage that one ticket got past is kept, though another waits there" with scenarios {
+  routes: List<Str> = ["triage legal solved", "triage legal", "triage abandoned"]
+  stdout = """
+    Tickets: 3 (2 finished, 1 unfinished)
+    Never visited, so left out: repair, review
+
+    Observed moves
+      triage -> legal       66.67%  2 of 3
+      triage -> abandoned   33.33%  1 of 3
+      legal -> solved      100.00%  1 of 1
+
+    From triage
+      ends in solved     66.67%  2/3
+      ends in abandoned  33.33%  1/3
+      visits to triage     1.00  1
+      visits to legal      0.67  2/3
+      expected cost      205.00  205
+
+    From legal
+      ends in solved     100.00%  1
+      ends in abandoned    0.00%  0
+      visits to legal       1.00  1
+      expected cost       300.00  300
+
+    For a new ticket
+      ends in solved     66.67%  2/3
+      ends in abandoned  33.33%  1/3
+      visits to triage     1.00  1
+      visits to legal      0.67  2/3
+      expected cost      205.00  205
+
+    There are no rework steps.
+
+    """
+  expect_result(desk, routes, CommandResult { stdout })
+}
+
+test "a move from a stage to itself is a loop, and may be a trap" with scenarios {
+  routes: List<Str> = ["triage solved", "triage repair review review", "triage legal"]
+  stdout = """
+    Tickets: 3 (1 finished, 2 unfinished)
+    No onward route seen, so left out: legal (1 ticket)
+
+    Observed moves
+      triage -> repair   50.00%  1 of 2
+      triage -> solved   50.00%  1 of 2
+      repair -> review  100.00%  1 of 1
+      review -> review  100.00%  1 of 1
+
+    Trap at review: a loop with no way out, made of review
+
+    From triage
+      ends in solved           50.00%  1/2
+      ends in abandoned         0.00%  0
+      trapped at review        50.00%  1/2
+      visits to triage           1.00  1
+      visits to repair           0.50  1/2
+      visits to review     not finite
+      expected cost        not finite
+      spent outside traps       25.00  25
+
+    From repair
+      ends in solved            0.00%  0
+      ends in abandoned         0.00%  0
+      trapped at review       100.00%  1
+      visits to repair           1.00  1
+      visits to review     not finite
+      expected cost        not finite
+      spent outside traps       40.00  40
+
+    From review
+      ends in solved          0.00%  0
+      ends in abandoned       0.00%  0
+      trapped at review     100.00%  1
+      visits to review   not finite
+      expected cost      not finite
+
+    For a new ticket
+      ends in solved           50.00%  1/2
+      ends in abandoned         0.00%  0
+      trapped at review        50.00%  1/2
+      visits to triage           1.00  1
+      visits to repair           0.50  1/2
+      visits to review     not finite
+      expected cost        not finite
+      spent outside traps       25.00  25
+
+    There are no rework steps outside traps.
+
+    """
+  expect_result(desk, routes, CommandResult { stdout })
+}
+
+test "a loop whose only exit is left out is a trap" with scenarios {
+  routes: List<Str> = ["triage solved", "triage repair review repair review legal"]
+  stdout = """
+    Tickets: 2 (1 finished, 1 unfinished)
+    No onward route seen, so left out: legal (1 ticket)
+
+    Observed moves
+      triage -> repair   50.00%  1 of 2
+      triage -> solved   50.00%  1 of 2
+      repair -> review  100.00%  2 of 2
+      review -> repair  100.00%  1 of 1
+
+    Trap at repair: a loop with no way out, made of repair, review
+
+    From triage
+      ends in solved           50.00%  1/2
+      ends in abandoned         0.00%  0
+      trapped at repair        50.00%  1/2
+      visits to triage           1.00  1
+      visits to repair     not finite
+      visits to review     not finite
+      expected cost        not finite
+      spent outside traps        5.00  5
+
+    From repair
+      ends in solved          0.00%  0
+      ends in abandoned       0.00%  0
+      trapped at repair     100.00%  1
+      visits to repair   not finite
+      visits to review   not finite
+      expected cost      not finite
+
+    From review
+      ends in solved          0.00%  0
+      ends in abandoned       0.00%  0
+      trapped at repair     100.00%  1
+      visits to repair   not finite
+      visits to review   not finite
+      expected cost      not finite
+
+    For a new ticket
+      ends in solved           50.00%  1/2
+      ends in abandoned         0.00%  0
+      trapped at repair        50.00%  1/2
+      visits to triage           1.00  1
+      visits to repair     not finite
+      visits to review     not finite
+      expected cost        not finite
+      spent outside traps        5.00  5
+
+    There are no rework steps outside traps.
+
+    """
+  expect_result(desk, routes, CommandResult { stdout })
+}
+
+test "there's no report if no ticket has an onward route" with scenarios {
+  routes: List<Str> = ["triage repair", "triage"]
+  stderr = "endup: tickets.csv: no ticket has an onward route\n"
+  expect_result(desk, routes, CommandResult { exit_code: 1, stderr })
+}
+
+test "a detour is rework if its stage is listed above the one that sends work to it"
+    with scenarios {
+  listed = """
+    stage,kind,cost
+    triage,work,5
+    fix,work,40
+    review,work,10
+    solved,ending,0
+    abandoned,ending,0
+    """
+  routes: List<Str> = [
+    "triage review solved",
+    "triage review fix review solved",
+    "triage review fix abandoned",
+  ]
+  stdout = """
+    Tickets: 3 (3 finished, 0 unfinished)
+
+    Observed moves
+      triage -> review  100.00%  3 of 3
+      fix -> review      50.00%  1 of 2
+      fix -> abandoned   50.00%  1 of 2
+      review -> fix      50.00%  2 of 4
+      review -> solved   50.00%  2 of 4
+
+    From triage
+      ends in solved     66.67%  2/3
+      ends in abandoned  33.33%  1/3
+      visits to triage     1.00  1
+      visits to fix        0.67  2/3
+      visits to review     1.33  4/3
+      expected cost       45.00  45
+
+    From fix
+      ends in solved     33.33%  1/3
+      ends in abandoned  66.67%  2/3
+      visits to fix        1.33  4/3
+      visits to review     0.67  2/3
+      expected cost       60.00  60
+
+    From review
+      ends in solved     66.67%  2/3
+      ends in abandoned  33.33%  1/3
+      visits to fix        0.67  2/3
+      visits to review     1.33  4/3
+      expected cost       40.00  40
+
+    For a new ticket
+      ends in solved     66.67%  2/3
+      ends in abandoned  33.33%  1/3
+      visits to triage     1.00  1
+      visits to fix        0.67  2/3
+      visits to review     1.33  4/3
+      expected cost       45.00  45
+
+    Saving per new ticket, if one rework step is removed
+      review -> fix  30.00  30
+
+    Best step to remove: review -> fix, saving 30.00 per new ticket
+
+    For a new ticket, without review -> fix
+      ends in solved     100.00%  1
+      ends in abandoned    0.00%  0
+      expected cost        15.00  15
+
+    """
+  expect_result(listed, routes, CommandResult { stdout })
+}
