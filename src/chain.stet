@@ -16,10 +16,41 @@ pub spec fn is_square(rows: [List<Size>], size: Int) -> Bool {
   rows.size == size and every row in rows { row.size == size }
 }
 
-spec fn times_moved(history: [Size], from: Int, to: Int) -> Int {
+pub spec fn times_moved(history: [Size], from: Int, to: Int) -> Int {
+  claim result >= 0
+
   if history.size < 2 { return 0 }
   is_last_move = history[history.size - 2] == from and history[history.size - 1] == to
   times_moved(history[..history.size - 1], from, to) + if is_last_move { 1 } else { 0 }
+}
+
+pub spec fn makes_move(history: [Size], from: Int, to: Int) -> Bool {
+  any step in 1..history.size { history[step - 1] == from and history[step] == to }
+}
+
+pub spec fn was_seen(histories: [History], from: Int, to: Int) -> Bool {
+  any history in histories { makes_move(history, from, to) }
+}
+
+pub proof fn a_move_that_is_made_counts(history: [Size], from: Int, to: Int) {
+  decreases history.size
+  claim (times_moved(history, from, to) > 0) == makes_move(history, from, to)
+
+  if history.size >= 2 {
+    a_move_that_is_made_counts(history[..history.size - 1], from, to)
+  }
+}
+
+pub proof fn a_move_that_is_seen_counts(histories: [History], from: Int, to: Int) {
+  decreases histories.size
+  claim histories.sum(history => times_moved(history, from, to)) >= 0
+  claim (histories.sum(history => times_moved(history, from, to)) > 0)
+    == was_seen(histories, from, to)
+
+  if histories.last() is some(last) {
+    a_move_that_is_made_counts(last, from, to)
+    a_move_that_is_seen_counts(histories[..histories.size - 1], from, to)
+  }
 }
 
 // Where an unfinished history stops says nothing about what comes next, so it adds no move.

@@ -53,11 +53,11 @@ pub proof fn an_outcome_is_in_reach(chain: Chain, stage: Int) {
   }
 }
 
-spec fn count_reached(chain: Chain, from: Int, count: Int) -> Int {
+pub spec fn count_reached(chain: Chain, from: Int, count: Int) -> Int {
   range_list(0, count).count(to => reaches(chain, from, to))
 }
 
-proof fn fewer_are_reached(chain: Chain, stage: Int, next: Int, count: Int) {
+pub proof fn fewer_are_reached(chain: Chain, stage: Int, next: Int, count: Int) {
   require stage >= 0, count >= 0, reaches(chain, stage, stage), not reaches(chain, next, stage)
   require every last in 0..count {
     if reaches(chain, next, last) { reaches(chain, stage, last) }
