@@ -2,7 +2,7 @@
 // known yet about what follows any other stage.
 part onward_lemmas
 
-import ./chain { Chain, makes_move, was_seen }
+import ./chain { Chain, makes_move, times_moved, was_seen }
 import ./histories { History }
 import ./outcomes { count_reached }
 import ./process { Process }
@@ -35,6 +35,7 @@ pub spec fn is_one_move_back(
 // Flags each stage that has an onward route. An ending has one, and an unvisited work stage hasn't.
 pub fn find_routes(process: Process, histories: [History]) -> List<Bool> {
   claim is_one_move_back(process, histories, result, result)
+  claim every history in histories { never_regains_a_route(history, result) }
   claim if Chain.observe(process, histories) returns chain {
     every stage, has_route in result { has_route == has_onward_route(chain, stage) }
   }
@@ -52,6 +53,15 @@ pub fn find_routes(process: Process, histories: [History]) -> List<Bool> {
 
     goes_on = one_move_back(process, moves, may_have_route)
     prove is_one_move_back(process, histories, may_have_route, goes_on)
+    prove every history in histories {
+      every step in 1..history.size {
+        if may_have_route.get(history[step]) == true { goes_on.get(history[step - 1]) == true }
+      }
+    } by {
+      prove makes_move(history, history[step - 1], history[step])
+      prove moves.has((history[step - 1], history[step]))
+    }
+
     proof a_round_is_right(process, histories, may_have_route, goes_on)
     if goes_on == may_have_route { return goes_on }
     may_have_route = goes_on
@@ -66,6 +76,12 @@ fn one_move_back(process: Process, moves: Set<(Size, Size)>, flags: [Bool]) -> L
         or any next in 0..flags.size { flags[next] and moves.has((stage, next)) })
   }
 
+  claim every from: Size {
+    every to in 0..flags.size {
+      if flags[to] and moves.has((from, to)) { from < result.size }
+    }
+  }
+
   var goes_on = process.stages.map(stage => stage.kind is :ending)
   for (from, to) in moves {
     invariant goes_on.size == process.stages.size and every stage, flag in goes_on {
@@ -73,6 +89,14 @@ fn one_move_back(process: Process, moves: Set<(Size, Size)>, flags: [Bool]) -> L
         == (process.stages[stage].kind is :ending or any next in 0..flags.size {
           flags[next] and moves.has((stage, next)) and not _rest.has((stage, next))
         })
+    }
+
+    invariant every stage: Size {
+      every next in 0..flags.size {
+        if flags[next] and moves.has((stage, next)) {
+          _rest.has((stage, next)) or stage < goes_on.size
+        }
+      }
     }
 
     if flags[to] { goes_on[from] = true }
@@ -111,11 +135,64 @@ fn add_moves(edit moves: Set<(Size, Size)>, history: History) {
   for step in 1..history.size { moves.add((history[step - 1], history[step])) }
 }
 
-// Cuts off the visits to stages with no onward route, and drops the tickets that start at one. Such
-// a stage leads only to others, so those visits are all at the end of a history.
+// A stage with no onward route leads only to others, so the visits to them end a history.
+pub spec fn never_regains_a_route(history: [Size], has_route: [Bool]) -> Bool {
+  every step in 1..history.size {
+    if has_route.get(history[step]) == true { has_route.get(history[step - 1]) == true }
+  }
+}
+
+// Cuts off the visits to stages with no onward route, and drops the tickets that start at one.
 pub fn cut_off(take histories: List<History>, has_route: [Bool]) -> List<History> {
+  proved require every history in histories { never_regains_a_route(history, has_route) }
+  claim every history in result {
+    every stage in history { has_route.get(stage) == true }
+  }
+
+  // Just the moves into those stages are lost, and the starts at them. Nothing is made up.
+  claim every from in 0..has_route.size {
+    every to in 0..has_route.size {
+      result.sum(history => times_moved(history, from, to))
+        == if has_route[to] {
+          (old histories).sum(history => times_moved(history, from, to))
+        } else {
+          0
+        }
+    }
+  }
+
+  claim every stage in 0..has_route.size {
+    result.count(history => history[0] == stage)
+      == if has_route[stage] { (old histories).count(history => history[0] == stage) } else { 0 }
+  }
+
   var kept = List<History>()
-  for history in take histories {
+  for ticket, history in take histories {
+    invariant every done in kept {
+      every stage in done { has_route.get(stage) == true }
+    }
+
+    invariant every from in 0..has_route.size {
+      every to in 0..has_route.size {
+        kept.sum(done => times_moved(done, from, to))
+          == if has_route[to] {
+            (old histories)[..ticket].sum(done => times_moved(done, from, to))
+          } else {
+            0
+          }
+      }
+    }
+
+    invariant every stage in 0..has_route.size {
+      kept.count(done => done[0] == stage)
+        == if has_route[stage] {
+          (old histories)[..ticket].count(done => done[0] == stage)
+        } else {
+          0
+        }
+    }
+
+    proof routes_come_first(history, has_route)
     if has_route[history[0]] { kept.push(cut_short(history, has_route)) }
   }
 
@@ -123,6 +200,28 @@ pub fn cut_off(take histories: List<History>, has_route: [Bool]) -> List<History
 }
 
 fn cut_short(take history: History, has_route: [Bool]) -> History {
-  while not has_route[history[history.size - 1]] { history.truncate(history.size - 1) }
+  proved require never_regains_a_route(history, has_route)
+  claim result[0] == (old history)[0] and every stage in result { has_route.get(stage) == true }
+  claim every from in 0..has_route.size {
+    every to in 0..has_route.size {
+      times_moved(result, from, to)
+        == if has_route[to] { times_moved(old history, from, to) } else { 0 }
+    }
+  }
+
+  while not has_route[history[history.size - 1]] {
+    invariant history.size <= (old history).size and history == (old history)[..history.size]
+    invariant every from in 0..has_route.size {
+      every to in 0..has_route.size {
+        if has_route[to] {
+          times_moved(history, from, to) == times_moved(old history, from, to)
+        }
+      }
+    }
+
+    history.truncate(history.size - 1)
+  }
+
+  proof routes_come_first(history, has_route)
   history
 }

@@ -1,4 +1,4 @@
-// Why the search for onward routes finds just the real ones.
+// Why the search for onward routes finds just the real ones, and what follows for the histories.
 part of onward
 
 spec fn covers_the_routes(chain: Chain, flags: [Bool]) -> Bool {
@@ -88,4 +88,27 @@ proof fn going_on_finds_a_route(chain: Chain, flags: [Bool], stage: Int) {
     outcomes.fewer_are_reached(chain, stage, next, chain.size())
     going_on_finds_a_route(chain, flags, next)
   }
+}
+
+// If a history's last stage has a route, all of its stages do, and if its first hasn't, none does.
+proof fn routes_come_first(history: [Size], has_route: [Bool]) {
+  require history.size > 0, never_regains_a_route(history, has_route)
+  decreases history.size
+  claim if has_route.get(history[history.size - 1]) == true {
+    every stage in history { has_route.get(stage) == true }
+  }
+
+  claim every from in 0..has_route.size {
+    every to in 0..has_route.size {
+      if times_moved(history, from, to) > 0 {
+        if has_route[to] {
+          has_route.get(history[0]) == true
+        } else {
+          has_route.get(history[history.size - 1]) != true
+        }
+      }
+    }
+  }
+
+  if history.size > 1 { routes_come_first(history[..history.size - 1], has_route) }
 }
