@@ -1,6 +1,11 @@
 // Past tickets, and the stages that each of them visited.
-import ./onward
+part histories_lemmas
+
+import ./chain { Chain, was_seen }
+import ./onward { has_onward_route, is_on_a_loop }
+import ./outcomes { is_in_trap }
 import ./process { Process, Stage }
+import ./routes
 import ./sheet { Problem }
 
 // The stages that one ticket visited, in order.
@@ -41,7 +46,31 @@ pub fn read(contents: [u8], listed: Process) -> Records {
   records
 }
 
+// Returns those among the first `count` stages.
+spec fn names_without_a_route(chain: Chain, histories: [History], count: Int) -> [Text] {
+  last = chain.process.stages.get(count - 1) else return []
+  earlier = names_without_a_route(chain, histories, count - 1)
+  if was_visited(histories, count - 1) and not has_onward_route(chain, count - 1) {
+    earlier + [last.name]
+  } else {
+    earlier
+  }
+}
+
 fn Records.new(listed: Process, take histories: List<History>) -> Records {
+  // Just the visited stages with no onward route are named as such, in the stages' order.
+  claim if Chain.observe(listed, old histories) returns whole {
+    result.no_onward_route.map(stage => stage.name)
+      == names_without_a_route(whole, old histories, listed.stages.size)
+  }
+
+  // Where an unfinished history stops is never by itself a trap.
+  claim if Chain.observe(result.process, result.histories) returns kept {
+    every stage in 0..kept.size() {
+      if is_in_trap(kept, stage) { is_on_a_loop(kept, stage) }
+    }
+  }
+
   ticket_count = histories.size
   has_route = onward.find_routes(listed, histories)
 
@@ -49,6 +78,10 @@ fn Records.new(listed: Process, take histories: List<History>) -> Records {
   visits = count_visits(listed.stages.size, histories)
   var unvisited = List<Text>(), no_onward_route = List<LeftOut>()
   for position, stage in listed.stages {
+    invariant if Chain.observe(listed, histories) returns whole {
+      no_onward_route.map(done => done.name) == names_without_a_route(whole, histories, position)
+    }
+
     if has_route[position] { continue }
     if visits[position] == 0 {
       unvisited.push(stage.name)
@@ -57,7 +90,21 @@ fn Records.new(listed: Process, take histories: List<History>) -> Records {
     }
   }
 
-  (process, kept) = without_unvisited(listed, onward.cut_off(histories, has_route))
+  cut = onward.cut_off(histories, has_route)
+  prove every stage, listing in listed.stages {
+    if listing.kind is :work and was_visited(cut, stage) { was_left(cut, stage) }
+  } by {
+    prove has_route[stage]
+    prove every next in 0..has_route.size {
+      if has_route[next] and was_seen(old histories, stage, next) { was_seen(cut, stage, next) }
+    } by {
+      chain.a_move_that_is_seen_counts(old histories, stage, next)
+      chain.a_move_that_is_seen_counts(cut, stage, next)
+    }
+  }
+
+  (process, kept) = without_unvisited(listed, cut)
+  proof a_trap_is_a_loop(process, kept)
   Records { process, histories: kept, ticket_count, unvisited, no_onward_route }
 }
 
@@ -143,6 +190,12 @@ spec fn was_visited(histories: [History], stage: Int) -> Bool {
   }
 }
 
+spec fn was_left(histories: [History], stage: Int) -> Bool {
+  any history in histories {
+    any step in 1..history.size { history[step - 1] == stage }
+  }
+}
+
 fn count_visits(stage_count: Size, histories: [History]) -> List<Size> {
   claim result.size == stage_count
   claim every stage, count in result { (count > 0) == was_visited(histories, stage) }
@@ -179,12 +232,26 @@ fn without_unvisited(listed: Process, take histories: List<History>) -> (Process
   // Just the unvisited work stages go. The rest keep their order, which decides what's rework.
   claim result.0.stages == kept_stages(listed.stages, old histories)
 
+  // A stage that some ticket left still is.
+  claim if every stage, listing in listed.stages {
+    if listing.kind is :work and was_visited(old histories, stage) {
+      was_left(old histories, stage)
+    }
+  } {
+    every stage, listing in result.0.stages { listing.kind is :ending or was_left(result.1, stage) }
+  }
+
   visits = count_visits(listed.stages.size, histories)
   var stages = List<Stage>(), new_positions = List<Size?>()
   for position, stage in listed.stages {
     invariant new_positions.size == position
     invariant every before, after in new_positions {
       if after is some(at) { at < stages.size and stages[at] == listed.stages[before] }
+    }
+
+    invariant every at, kept in stages {
+      kept.kind is :ending
+        or any before in 0..position { new_positions[before] == at and visits[before] > 0 }
     }
 
     invariant if are_distinct(listed.stages) {
@@ -202,6 +269,9 @@ fn without_unvisited(listed: Process, take histories: List<History>) -> (Process
   }
 
   for edit history in histories { renumber(edit history, new_positions) }
+  prove every before, after in new_positions {
+    if after is some(at) and was_left(old histories, before) { was_left(histories, at) }
+  }
 
   (Process { ..listed, stages }, histories)
 }
