@@ -35,19 +35,29 @@ Both files are CSV in UTF-8, with a header. Other columns are ignored.
 
 - **Stages** has the columns `stage`, `kind` and `cost`. The kind is `work` or `ending`. The cost is
   for one visit, as in `0` or `12.50`. List the work stages **in the order that work should go**,
-  since that's what makes a move a step back.
+  since that's what makes a move a step back. List a stage that mends rejected work **above the
+  stage that sends work to it**, as in `fix` above `review`, so that review -> fix is always the step
+  back. With `fix` listed last, one ticket abandoned there makes review -> fix a step forward, and
+  the advice turns to removing fix -> review.
 - **Histories** has the columns `ticket` and `stage`, with a row for each visit. Each ticket's rows
   are **oldest first**, and different tickets' rows may be mixed. A ticket can't go on after an
   ending, so if solved tickets get reopened, make `solved` a work stage and add an ending, `closed`.
 
-It exits with 1 for a mistake in a file, 2 for a wrong command line or a file that can't be read,
-and 3 if the output couldn't be written.
+It exits with 1 for a mistake in a file or if no ticket has an onward route, 2 for a wrong command
+line or a file that can't be read, and 3 if the output couldn't be written.
 
 ## The report
 - A ticket's next move is taken to depend only on the stage that it's at. A *new ticket* starts where
   past tickets did, in the same proportions. Visits and costs include the first visit and the ending.
 - An **unfinished history** adds the moves that it made, and nothing for where it stops.
-- A **trap** is a loop with no way out, or a work stage that no ticket was seen to leave. It has a
+- A visited work stage has **no onward route** if the observed moves from it lead to no ending and to
+  no loop. It's left out, with the moves into it and the starts at it, and is named at the top:
+  `No onward route seen, so left out: counsel (1 ticket), legal (3 tickets)`. Those tickets still
+  count as unfinished, and their earlier moves count too.
+- The histories **can't tell a ticket that's waiting from one that's stuck for good**. A large count
+  on that line means that the forecast leaves many tickets out. If work really stops at a stage, list
+  it as an ending.
+- A **trap** is a loop with no way out, or whose only exits go to stages that were left out. It has a
   chance like an ending. The expected cost is `not finite` from any stage that can reach one, and
   what's spent before a trap or an ending is shown on its own line.
 - A **rework step** is a move on a loop that repeats a stage, goes back to an earlier one, or takes a
@@ -60,18 +70,22 @@ and 3 if the output couldn't be written.
 On four cores, ten million rows of two million tickets take 3 s and 600 MB. With every stage
 leading to every other, 100 stages take about a second, and 200 take 15 s. Memory grows with the
 square of the stages, including the endings: 2,000 endings take 170 MB, and 5,000 take 1 GB.
+Stages that are left out don't count toward that.
 
 ## How far to trust it
 The proofs are about runs that finish. If a check fails, the program stops before it prints anything.
 
 **Proved**
 - *Counting.* A ticket's history is its own rows in their order, however they're mixed with others.
-  Just the unvisited work stages are left out, which changes no visit's stage or cost, and keeps the
-  others in order. Each move in the histories is counted once, and no other move is counted.
+  Cutting the histories loses just the moves into stages with no onward route, and the starts at them.
+  Just the work stages that then have no visit are left out, which changes no visit's stage or cost,
+  and keeps the others in order. Each move that remains is counted once, and no other is counted.
+- *Onward routes.* A stage is taken to have one exactly if the observed moves from it lead to an
+  ending or a loop. The list for the report has just the visited stages with none, in their order.
 - *Endings.* Only a stage that's listed as an ending is counted as one, wherever a history stops.
 - *Traps.* A work stage is counted as trapped exactly if everywhere that it leads to leads back to
   it. A trap holds just the stages that can be reached from it, so it has no way out, and separate
-  traps stay separate.
+  traps stay separate. Every trap in the cut histories is a loop.
 - *Rework.* Every rework step outside a trap is found, and nothing else is called one. Of the savings
   that were worked out, the advised one is the largest, and it's above zero or makes the cost finite.
 
@@ -94,8 +108,9 @@ more tickets. It's checked too that a new ticket can take each rework step, sinc
 **Only tested**
 - Reading the files: the CSV, the stages and their costs, and handing on each row once.
 - That each proved part is given the one before's result, in `histories.read` and `report.write`.
-- The count of unfinished tickets, the list of unvisited stages, which of its stages a trap is named
-  after, which steps tie, rounding and printing.
+- The counts of tickets, in all and at each stage that's left out, and the list of unvisited stages.
+- Refusing histories in which no ticket has an onward route.
+- Which of its stages a trap is named after, which steps tie, rounding and printing.
 - That the program finishes, and no check fails, on valid input.
 
 The whole report is compared with an independent model's, to the byte. That's done for generated

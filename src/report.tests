@@ -120,6 +120,13 @@ test "a removal that makes the cost finite beats any finite saving" {
   expect report("babZ baee").contains("Best step to remove: b -> a,")
 }
 
+test "the stages' order decides which half of a detour is the step back" {
+  // Rejected work is mended at a, above c, or at e, below it. One ticket is abandoned there.
+  expect report("cY cacY caZ").contains("Best step to remove: c -> a,")
+  expect report("cY cecY").contains("Best step to remove: c -> e,")
+  expect report("cY cecY ceZ").contains("Best step to remove: e -> c,")
+}
+
 // Returns what the model prints for the sample stages.
 fn model_report(words: Str) -> Text {
   letters = "abcdeYZ"
