@@ -32,15 +32,6 @@ pub spec fn was_seen(histories: [History], from: Int, to: Int) -> Bool {
   any history in histories { makes_move(history, from, to) }
 }
 
-pub proof fn a_move_that_is_made_counts(history: [Size], from: Int, to: Int) {
-  decreases history.size
-  claim (times_moved(history, from, to) > 0) == makes_move(history, from, to)
-
-  if history.size >= 2 {
-    a_move_that_is_made_counts(history[..history.size - 1], from, to)
-  }
-}
-
 pub proof fn a_move_that_is_seen_counts(histories: [History], from: Int, to: Int) {
   decreases histories.size
   claim histories.sum(history => times_moved(history, from, to)) >= 0
@@ -48,7 +39,6 @@ pub proof fn a_move_that_is_seen_counts(histories: [History], from: Int, to: Int
     == was_seen(histories, from, to)
 
   if histories.last() is some(last) {
-    a_move_that_is_made_counts(last, from, to)
     a_move_that_is_seen_counts(histories[..histories.size - 1], from, to)
   }
 }

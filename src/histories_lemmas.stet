@@ -26,7 +26,6 @@ proof fn a_trap_is_a_loop(process: Process, histories: [History]) {
       }
     } by {
       chain.a_move_that_is_seen_counts(histories, stage, next)
-      routes.leads_to_itself(observed, next, 0)
       routes.leads_through(observed, stage, next, next, 0)
     }
 

@@ -112,15 +112,7 @@ fn distinct_moves(histories: [History]) -> Set<(Size, Size)> {
   }
 
   var moves = Set<(Size, Size)>()
-  for ticket, history in histories {
-    invariant every from: Size {
-      every to: Size {
-        moves.has((from, to)) == any done in 0..ticket { makes_move(histories[done], from, to) }
-      }
-    }
-
-    add_moves(edit moves, history)
-  }
+  for history in histories { add_moves(edit moves, history) }
 
   moves
 }
@@ -210,7 +202,6 @@ fn cut_short(take history: History, has_route: [Bool]) -> History {
   }
 
   while not has_route[history[history.size - 1]] {
-    invariant history.size <= (old history).size and history == (old history)[..history.size]
     invariant every from in 0..has_route.size {
       every to in 0..has_route.size {
         if has_route[to] {

@@ -29,9 +29,7 @@ proof fn a_round_is_right(process: Process, histories: [History], before: [Bool]
     }
 
     if covers_the_routes(observed, before) {
-      prove every stage, flag in after { flag or not has_onward_route(observed, stage) } by {
-        a_route_has_a_next_stage(observed, stage)
-      }
+      prove every stage, flag in after { flag or not has_onward_route(observed, stage) }
     }
 
     if after == before {
@@ -41,23 +39,6 @@ proof fn a_round_is_right(process: Process, histories: [History], before: [Bool]
         going_on_finds_a_route(observed, after, stage)
       }
     }
-  }
-}
-
-proof fn a_route_has_a_next_stage(chain: Chain, stage: Int) {
-  require 0 <= stage < chain.size()
-  claim if has_onward_route(chain, stage) and not chain.is_ending(stage) {
-    any next in 0..chain.size() {
-      chain.has_move(stage, next) and has_onward_route(chain, next)
-    }
-  }
-
-  prove every last in 0..chain.size() {
-    if reaches(chain, stage, last) and last != stage {
-      any next in 0..chain.size() { chain.has_move(stage, next) and reaches(chain, next, last) }
-    }
-  } by {
-    routes.a_route_has_a_first_move(chain, stage, last)
   }
 }
 
@@ -73,7 +54,6 @@ proof fn going_on_finds_a_route(chain: Chain, flags: [Bool], stage: Int) {
   decreases count_reached(chain, stage, chain.size())
   claim has_onward_route(chain, stage)
 
-  routes.leads_to_itself(chain, stage, 0)
   prove every next in 0..chain.size() {
     if flags[next] and chain.has_move(stage, next) and not reaches(chain, next, stage) {
       has_onward_route(chain, stage)

@@ -89,19 +89,6 @@ pub proof fn a_route_goes_on(chain: Chain, from: Int, via: Int, to: Int) {
   routes_join(chain, from, via, to)
 }
 
-pub proof fn a_route_has_a_first_move(chain: Chain, from: Int, to: Int) {
-  require reaches(chain, from, to), from != to
-  claim any next in 0..chain.size() { chain.has_move(from, next) and reaches(chain, next, to) }
-
-  prove every length: Length {
-    every next in 0..chain.size() {
-      if leads_within(chain, next, to, 0, length.moves - 1) { reaches(chain, next, to) }
-    }
-  } by {
-    leads_by(chain, next, to, 0, Length { moves: length.moves - 1 })
-  }
-}
-
 pub proof fn an_ending_is_never_left(chain: Chain, stage: Size, to: Int) {
   require stage < chain.size()
   claim if chain.is_ending(stage) and reaches(chain, stage, to) { to == stage }
