@@ -13,6 +13,10 @@ None.
 5. The chances, visits and costs are exact for those counts.
 6. The rework step that I'm told to remove saves at least as much as any other, and removing it
    traps no more tickets. If any removal would leave a finite cost, the advice leaves no higher one.
+7. A plan loses no ticket and makes none up: each work stage's moves total exactly one, and so do the
+   chances of all endings and traps. Its figures are exact.
+8. Under a plan, a new ticket's cost is finite exactly if it can't reach a trap.
+9. No plan beats the one named best, which traps no more tickets than today.
 
 ## Other rules
 - A visited work stage has no onward route if the observed moves from it lead to no ending and to no
@@ -51,3 +55,17 @@ None.
 - If removals tie, the first in the stages' order is advised, and the others are named.
 - Rounded figures have two places, with halves away from zero. One that isn't exactly zero or 100% is
   never shown as such, but as `<0.01`, `>-0.01` or `>99.99%`.
+- Each plan changes today's process on its own, and new tickets start where they do today. Its rows
+  may stand anywhere and in any order. Plans are printed in order of first appearance.
+- A cut takes its share of today's chance, so it takes nothing of what another cut adds to that move.
+  With `instead` blank, a move that the plan cuts gets none of it, and nor does a new move.
+- A share, like a cost, may have any number of digits. No space may stand before its `%`.
+- Plans are compared as removals are. One that traps a stage that isn't trapped today has no saving,
+  even if no new ticket could get there. Of tied plans, the first is best and the others are named.
+- A plan's name can't be blank, has to match exactly, and is printed like a stage's.
+- A plans file needs all six columns, and at least one plan.
+- A plans row is refused if it's of neither kind, has a bad share or cost, names a stage that isn't
+  listed or is left out, cuts a move that wasn't observed, has its `next` as its `instead`, or repeats
+  a move or a cost of its plan. So is a cut with `instead` blank, if its plan cuts every move out of
+  that stage. That's looked for once every row has been read, and the first such row is named.
+- The plans file is read last, so a mistake in the stages or the histories is reported first.
