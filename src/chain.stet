@@ -1,20 +1,16 @@
-// The Markov chain that a set of histories describes. The chance of a move is its count, out of all
-// the moves that left the same stage.
+// The Markov chain that a set of histories describes. The weight of a move is how often it was
+// seen.
 import ./histories { History }
 import ./process { Process }
+import ./weights { Weights, is_square }
 
-// `counts[from][to]` is how often that move was seen, and `starts[stage]` is how many tickets began
-// there.
+// For each stage, `moves` has the moves out of it, and `starts` has how many tickets began there.
 pub type Chain {
   pub readonly process: Process,
-  pub readonly counts: List<List<Size>>,
+  pub readonly moves: List<Weights>,
   pub readonly starts: List<Size>,
 }
-  claim is_square(@counts, @process.stages.size) and @starts.size == @process.stages.size
-
-pub spec fn is_square(rows: [List<Size>], size: Int) -> Bool {
-  rows.size == size and every row in rows { row.size == size }
-}
+  claim is_square(@moves, @process.stages.size) and @starts.size == @process.stages.size
 
 pub spec fn times_moved(history: [Size], from: Int, to: Int) -> Int {
   claim result >= 0
@@ -48,7 +44,7 @@ pub fn Chain.observe(process: Process, histories: [History]) -> Chain {
   claim result.process == process
   claim every from in 0..process.stages.size {
     every to in 0..process.stages.size {
-      result.counts[from][to] == histories.sum(history => times_moved(history, from, to))
+      result.moves[from].at(to) == histories.sum(history => times_moved(history, from, to))
     }
   }
 
@@ -64,12 +60,17 @@ pub fn Chain.observe(process: Process, histories: [History]) -> Chain {
     count_moves(edit counts, history)
   }
 
-  Chain { process, counts, starts }
+  never_left = Weights.zeros(size)
+  moves = counts.map(row => {
+    if row.all(count => count == 0) { never_left } else { Weights.of_counts(row) }
+  })
+
+  Chain { process, moves, starts }
 }
 
 fn count_moves(edit counts: List<List<Size>>, history: History) {
-  proved require is_square(counts, counts.size)
-  claim is_square(counts, old counts.size)
+  proved require every row in counts { row.size == counts.size }
+  claim counts.size == old counts.size and every row in counts { row.size == counts.size }
   claim every from in 0..counts.size {
     every to in 0..counts.size {
       counts[from][to] == (old counts)[from][to] + times_moved(history, from, to)
@@ -81,9 +82,10 @@ fn count_moves(edit counts: List<List<Size>>, history: History) {
 
 // This chain is the original, except that it never makes one move.
 pub spec fn Chain.lacks_only(self, original: Chain, from: Int, to: Int) -> Bool {
-  @process == original.process and @starts == original.starts and every source, row in @counts {
-    every target, count in row {
-      count == if source == from and target == to { 0 } else { original.counts[source][target] }
+  @process == original.process and @starts == original.starts and every source, row in @moves {
+    every target in 0..row.size() {
+      row.at(target)
+        == if source == from and target == to { 0 } else { original.moves[source].at(target) }
     }
   }
 }
@@ -92,7 +94,7 @@ pub fn Chain.without_move(self, from: Size, to: Size) -> Chain {
   claim result.lacks_only(self, from, to)
 
   var changed = self
-  changed.counts[from][to] = 0
+  changed.moves[from] = @moves[from].without(to)
   changed
 }
 
@@ -102,13 +104,10 @@ pub fn Chain.name(self, stage: Size) -> Str { @process.stages[stage].name }
 
 pub fn Chain.is_ending(self, stage: Size) -> Bool { @process.stages[stage].kind is :ending }
 
-// Returns how many moves were seen to leave the stage, including those that came straight back.
-pub fn Chain.departures(self, stage: Size) -> Int { @counts[stage].sum() }
-
-// The move was seen, and a ticket can make it. An ending is never left.
+// A ticket can make the move. An ending is never left.
 pub spec fn Chain.has_move(self, from: Int, to: Int) -> Bool {
-  0 <= from < @counts.size
-    and 0 <= to < @counts.size
-    and @counts[from][to] > 0
+  0 <= from < @moves.size
+    and 0 <= to < @moves.size
+    and @moves[from].at(to) > 0
     and @process.stages[from].kind is :work
 }

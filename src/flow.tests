@@ -1,5 +1,5 @@
 // Stage 0 leads to 1, which goes back once in three times and otherwise stops at 2.
-const moves: List<List<Size>> = [[0, 3, 0], [1, 0, 2], [0, 0, 0]]
+const counts: List<List<Size>> = [[0, 3, 0], [1, 0, 2], [0, 0, 0]]
 
 fn is_accepted(rates: [Int; 3], scale: Int) -> Bool {
   flow = Flow {
@@ -8,7 +8,7 @@ fn is_accepted(rates: [Int; 3], scale: Int) -> Bool {
     scale: Integer.from_int(scale),
   }
 
-  flow.is_balanced(moves)
+  flow.is_balanced(counts.map(row => Weights.of_counts(row)))
 }
 
 test "the check accepts the answer, and nothing near it" {

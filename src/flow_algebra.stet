@@ -10,17 +10,17 @@ pub spec fn weighted(rates: [Int], weights: [Int]) -> Int {
   range_list(0, rates.size).sum(stage => item(rates, stage) * item(weights, stage))
 }
 
-spec fn column(moves: [List<Size>], to: Int) -> [Int] {
+spec fn column(moves: [Weights], to: Int) -> [Int] {
   range_list(0, moves.size).map(from => counted(moves, from, to))
 }
 
 // A stage's visits, less those that moves bring.
-pub spec fn surplus(moves: [List<Size>], rates: [Int], stage: Int) -> Int {
+pub spec fn surplus(moves: [Weights], rates: [Int], stage: Int) -> Int {
   opaque
   item(rates, stage) * max(leaving(moves, stage), 1) - weighted(rates, column(moves, stage))
 }
 
-pub proof fn surplus_is_the_starts(flow: Flow, moves: [List<Size>], stage: Int) {
+pub proof fn surplus_is_the_starts(flow: Flow, moves: [Weights], stage: Int) {
   require flow.balances(moves), 0 <= stage < moves.size
   claim surplus(moves, flow.values(), stage) == flow.scale.value() * flow.starts[stage]
 
@@ -66,7 +66,7 @@ pub proof fn weighted_is_linear(a: Int, left: [Int], b: Int, right: [Int], weigh
 }
 
 pub proof fn surplus_is_linear(
-  moves: [List<Size>],
+  moves: [Weights],
   a: Int,
   left: [Int],
   b: Int,
@@ -81,7 +81,7 @@ pub proof fn surplus_is_linear(
 }
 
 // Every move that leaves a stage arrives at one.
-proof fn moves_all_arrive(moves: [List<Size>], rates: [Int]) {
+proof fn moves_all_arrive(moves: [Weights], rates: [Int]) {
   require is_square(moves, rates.size)
   claim range_list(0, moves.size).sum(to => weighted(rates, column(moves, to)))
     == range_list(0, moves.size).sum(from => item(rates, from) * leaving(moves, from))
@@ -94,7 +94,7 @@ proof fn moves_all_arrive(moves: [List<Size>], rates: [Int]) {
     sum_scaled(
       stages,
       item(rates, from),
-      to => moves[from][to],
+      to => moves[from].at(to),
       to => item(rates, from) * item(column(moves, to), from),
     )
   }
@@ -110,11 +110,11 @@ proof fn moves_all_arrive(moves: [List<Size>], rates: [Int]) {
 
 // If rates balance with no starts, the positive ones go round for ever: nothing stops at their
 // stages, and no move leaves them.
-pub proof fn positive_rates_circulate(moves: [List<Size>], rates: [Int], from: Int, to: Int) {
+pub proof fn positive_rates_circulate(moves: [Weights], rates: [Int], from: Int, to: Int) {
   require is_square(moves, rates.size),
     every stage in 0..moves.size { surplus(moves, rates, stage) == 0 }
   require 0 <= from < moves.size, 0 <= to < moves.size, rates[from] > 0
-  claim moves[from].sum() > 0 and (moves[from][to] == 0 or rates[to] > 0)
+  claim moves[from].sum() > 0 and (moves[from].at(to) == 0 or rates[to] > 0)
 
   // Dropping the negative rates can only add arrivals, but in total there are no more than leave.
   positive = rates.map(rate => max(rate, 0))
@@ -144,35 +144,30 @@ proof fn positive_part_weighs_more(rates: [Int], positive: [Int], weights: [Int]
   }
 }
 
-// `changed` is `moves` with one count set to zero.
-pub spec fn is_without(changed: [List<Size>], moves: [List<Size>], from: Int, to: Int) -> Bool {
+// `changed` is `moves` with one weight set to zero.
+pub spec fn is_without(changed: [Weights], moves: [Weights], from: Int, to: Int) -> Bool {
   is_square(moves, moves.size)
     and is_square(changed, moves.size)
     and 0 <= from < moves.size
     and 0 <= to < moves.size
     and every source in 0..moves.size {
       every target in 0..moves.size {
-        changed[source][target]
-          == if source == from and target == to { 0 } else { moves[source][target] }
+        changed[source].at(target)
+          == if source == from and target == to { 0 } else { moves[source].at(target) }
       }
     }
 }
 
-pub proof fn fewer_leave(
-  changed: [List<Size>],
-  moves: [List<Size>],
-  from: Int,
-  to: Int,
-  stage: Int,
-) {
+pub proof fn fewer_leave(changed: [Weights], moves: [Weights], from: Int, to: Int, stage: Int) {
   require is_without(changed, moves, from, to), 0 <= stage < moves.size
-  claim changed[stage].sum() == moves[stage].sum() - if stage == from { moves[from][to] } else { 0 }
+  claim changed[stage].sum()
+    == moves[stage].sum() - if stage == from { moves[from].at(to) } else { 0 }
 }
 
 // To the old equations, it's as if the move were still made, and each time taken back.
 pub proof fn surplus_with_the_move(
-  changed: [List<Size>],
-  moves: [List<Size>],
+  changed: [Weights],
+  moves: [Weights],
   from: Int,
   to: Int,
   rates: [Int],
@@ -181,7 +176,7 @@ pub proof fn surplus_with_the_move(
   require is_without(changed, moves, from, to), changed[from].sum() > 0
   require rates.size == moves.size, 0 <= stage < moves.size
 
-  spec taken = rates[from] * moves[from][to]
+  spec taken = rates[from] * moves[from].at(to)
   claim surplus(moves, rates, stage)
     == surplus(changed, rates, stage)
       + (if stage == from { taken } else { 0 })

@@ -3,8 +3,8 @@ part of flow
 
 // One move is the only way out of the group, and `changed` has tickets stop as they enter it.
 pub spec fn is_cut_off(
-  changed: [List<Size>],
-  moves: [List<Size>],
+  changed: [Weights],
+  moves: [Weights],
   group: [Bool],
   from: Int,
   to: Int,
@@ -16,7 +16,7 @@ pub spec fn is_cut_off(
     and every source in 0..group.size {
       if group[source] {
         changed[source].sum() == 0 and moves[source].sum() > 0 and every target in 0..group.size {
-          group[target] or moves[source][target] == 0 or (source == from and target == to)
+          group[target] or moves[source].at(target) == 0 or (source == from and target == to)
         }
       } else {
         changed[source] == moves[source]
@@ -25,8 +25,8 @@ pub spec fn is_cut_off(
 }
 
 pub proof fn surplus_outside(
-  changed: [List<Size>],
-  moves: [List<Size>],
+  changed: [Weights],
+  moves: [Weights],
   group: [Bool],
   from: Int,
   to: Int,
@@ -37,7 +37,7 @@ pub proof fn surplus_outside(
     rates.size == group.size,
     group.get(stage) == false
 
-  spec lost = if stage == to { rates[from] * moves[from][to] } else { 0 }
+  spec lost = if stage == to { rates[from] * moves[from].at(to) } else { 0 }
   claim surplus(changed, rates, stage) == surplus(moves, rates, stage) + lost
 
   prove every at in 0..group.size {
@@ -55,7 +55,7 @@ pub proof fn surplus_outside(
 }
 
 // Replaces each rate in the group with what arrives there.
-pub spec fn settled(moves: [List<Size>], group: [Bool], rates: [Int]) -> [Int] {
+pub spec fn settled(moves: [Weights], group: [Bool], rates: [Int]) -> [Int] {
   range_list(0, rates.size).map(stage => if group.get(stage) == true {
     weighted(rates, column(moves, stage))
   } else {
@@ -63,7 +63,7 @@ pub spec fn settled(moves: [List<Size>], group: [Bool], rates: [Int]) -> [Int] {
   })
 }
 
-pub proof fn settled_stages_balance(moves: [List<Size>], group: [Bool], rates: [Int], stage: Int) {
+pub proof fn settled_stages_balance(moves: [Weights], group: [Bool], rates: [Int], stage: Int) {
   require is_square(moves, group.size), rates.size == group.size, 0 <= stage < group.size
   require every at in 0..group.size {
     if group[at] { moves[at].sum() == 0 }
@@ -80,7 +80,7 @@ pub proof fn settled_stages_balance(moves: [List<Size>], group: [Bool], rates: [
 }
 
 // If `a` times one flow stops just where `b` times another does, they have as many tickets.
-pub proof fn same_stops_same_tickets(moves: [List<Size>], a: Int, one: Flow, b: Int, other: Flow) {
+pub proof fn same_stops_same_tickets(moves: [Weights], a: Int, one: Flow, b: Int, other: Flow) {
   require one.balances(moves), other.balances(moves)
 
   spec gap = difference(a, one.values(), b, other.values())

@@ -2,10 +2,10 @@
 part of flow
 
 // No move leads out of the group, which has a flag for each stage.
-pub spec fn is_closed(moves: [List<Size>], group: [Bool]) -> Bool {
+pub spec fn is_closed(moves: [Weights], group: [Bool]) -> Bool {
   is_square(moves, group.size) and every from in 0..group.size {
     every to in 0..group.size {
-      if group[from] and moves[from][to] > 0 { group[to] }
+      if group[from] and moves[from].at(to) > 0 { group[to] }
     }
   }
 }
@@ -14,16 +14,16 @@ spec fn only(group: [Bool], stage: Int, amount: Int) -> Int {
   if group.get(stage) == true { amount } else { 0 }
 }
 
-pub spec fn Flow.stopping(self, moves: [List<Size>], stage: Int) -> Int {
+pub spec fn Flow.stopping(self, moves: [Weights], stage: Int) -> Int {
   if leaving(moves, stage) == 0 { @rate(stage) } else { 0 }
 }
 
-spec fn Flow.sent_into(self, moves: [List<Size>], from: Int, group: [Bool]) -> Int {
+spec fn Flow.sent_into(self, moves: [Weights], from: Int, group: [Bool]) -> Int {
   range_list(0, moves.size).sum(to => only(group, to, @along(moves, from, to)))
 }
 
 // The tickets that join a group at this stage, or by a move from this stage.
-spec fn Flow.joining(self, moves: [List<Size>], stage: Int, group: [Bool]) -> Int {
+spec fn Flow.joining(self, moves: [Weights], stage: Int, group: [Bool]) -> Int {
   if group.get(stage) == true { @starting(stage) } else { @sent_into(moves, stage, group) }
 }
 
@@ -42,20 +42,20 @@ proof fn sums_cancel(
   claim items.sum(a) + items.sum(b) == items.sum(c) + items.sum(d)
 }
 
-proof fn member_sends_all(flow: Flow, moves: [List<Size>], group: [Bool], from: Int) {
+proof fn member_sends_all(flow: Flow, moves: [Weights], group: [Bool], from: Int) {
   require flow.fits(moves), is_closed(moves, group), 0 <= from < moves.size, group[from]
   claim flow.sent_into(moves, from, group) == flow.visits(moves, from) - flow.stopping(moves, from)
 
   sum_scaled(
     range_list(0, moves.size),
     flow.rate(from),
-    to => moves[from][to],
+    to => moves[from].at(to),
     to => only(group, to, flow.along(moves, from, to)),
   )
 }
 
 // As many tickets stop in a closed group as join it.
-proof fn closed_group_keeps_all(flow: Flow, moves: [List<Size>], group: [Bool]) {
+proof fn closed_group_keeps_all(flow: Flow, moves: [Weights], group: [Bool]) {
   require flow.balances(moves), is_closed(moves, group)
   claim range_list(0, moves.size).sum(stage => only(group, stage, flow.stopping(moves, stage)))
     == range_list(0, moves.size).sum(stage => flow.joining(moves, stage, group))
@@ -86,7 +86,7 @@ proof fn closed_group_keeps_all(flow: Flow, moves: [List<Size>], group: [Bool]) 
 }
 
 // Every ticket stops somewhere, once.
-pub proof fn all_tickets_stop(flow: Flow, moves: [List<Size>]) {
+pub proof fn all_tickets_stop(flow: Flow, moves: [Weights]) {
   require flow.balances(moves)
   claim range_list(0, moves.size).sum(stage => flow.stopping(moves, stage))
     == flow.scale.value() * flow.starts.sum()
@@ -109,7 +109,7 @@ pub proof fn no_term_exceeds_the_sum(count: Int, term: fn(Int) -> Int) {
 }
 
 // A stage is visited if tickets start there, or if a visited stage has a move to it.
-pub proof fn visits_spread(flow: Flow, moves: [List<Size>], from: Int, to: Int) {
+pub proof fn visits_spread(flow: Flow, moves: [Weights], from: Int, to: Int) {
   require flow.balances(moves), 0 <= from < moves.size, 0 <= to < moves.size
   claim if flow.starting(to) > 0 or flow.along(moves, from, to) > 0 { flow.rate(to) > 0 }
 
@@ -117,7 +117,7 @@ pub proof fn visits_spread(flow: Flow, moves: [List<Size>], from: Int, to: Int) 
 }
 
 // If no ticket stops in a closed group, then none starts in it or moves into it.
-proof fn nothing_joins(flow: Flow, moves: [List<Size>], group: [Bool], from: Int, to: Int) {
+proof fn nothing_joins(flow: Flow, moves: [Weights], group: [Bool], from: Int, to: Int) {
   require flow.balances(moves), is_closed(moves, group)
   require every stage in 0..moves.size {
     if group[stage] { flow.stopping(moves, stage) == 0 }
@@ -142,14 +142,15 @@ proof fn nothing_joins(flow: Flow, moves: [List<Size>], group: [Bool], from: Int
 
 // The same, for one step of a walk: from a visited stage outside the group, or from a start, a
 // ticket only gets to another such stage.
-pub proof fn stays_outside(flow: Flow, moves: [List<Size>], group: [Bool], from: Int, to: Int) {
+pub proof fn stays_outside(flow: Flow, moves: [Weights], group: [Bool], from: Int, to: Int) {
   require flow.balances(moves), is_closed(moves, group)
   require every stage in 0..moves.size {
     if group[stage] { flow.stopping(moves, stage) == 0 }
   }
 
   require 0 <= from < moves.size, 0 <= to < moves.size
-  require flow.starts[to] > 0 or (flow.rate(from) > 0 and not group[from] and moves[from][to] > 0)
+  require flow.starts[to] > 0
+    or (flow.rate(from) > 0 and not group[from] and moves[from].at(to) > 0)
   claim flow.rate(to) > 0 and not group[to]
 
   visits_spread(flow, moves, from, to)
@@ -157,7 +158,7 @@ pub proof fn stays_outside(flow: Flow, moves: [List<Size>], group: [Bool], from:
 }
 
 // If all tickets start in a closed group, then none stops outside it.
-pub proof fn none_stop_outside(flow: Flow, moves: [List<Size>], group: [Bool]) {
+pub proof fn none_stop_outside(flow: Flow, moves: [Weights], group: [Bool]) {
   require flow.balances(moves), is_closed(moves, group)
   require every stage, count in flow.starts { count == 0 or group[stage] }
   claim every stage in 0..moves.size { group[stage] or flow.stopping(moves, stage) == 0 }

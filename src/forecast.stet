@@ -2,7 +2,7 @@
 part forecast_lemmas, forecast_removal
 
 import big { Integer }
-import ./chain { Chain, is_square }
+import ./chain { Chain }
 import ./flow {
   Flow, all_tickets_stop, difference, fewer_leave, is_closed, is_cut_off, is_without,
   no_term_exceeds_the_sum, none_stop_outside, positive_rates_circulate, same_stops_same_tickets,
@@ -14,13 +14,14 @@ import ./fraction { Fraction }
 import ./matrix
 import ./outcomes { Outcomes, is_in_trap }
 import ./routes { reaches }
+import ./weights { Weights, is_square }
 
-// `moves` is the chain's counts without the moves inside traps, so tickets stop at every outcome.
+// `moves` is the chain's moves without those inside traps, so tickets stop at every outcome.
 // `inverse` has a row and a column for each of the `passing` stages, and none for the outcomes.
 pub type Solution {
   pub readonly chain: Chain,
   pub readonly outcomes: Outcomes,
-  moves: List<List<Size>>,
+  moves: List<Weights>,
   passing: List<Size>,
   inverse: matrix.Inverse,
 }
@@ -30,9 +31,9 @@ pub type Solution {
     is_cut_at_outcome(@chain, @outcomes, stage, @moves[stage])
   }
 
-spec fn is_cut_at_outcome(chain: Chain, outcomes: Outcomes, stage: Size, row: [Size]) -> Bool {
+spec fn is_cut_at_outcome(chain: Chain, outcomes: Outcomes, stage: Size, row: Weights) -> Bool {
   if outcomes.is_passing(stage) {
-    row == chain.counts[stage] and row.sum() > 0
+    row == chain.moves[stage] and row.sum() > 0
   } else {
     row.sum() == 0
   }
@@ -56,14 +57,15 @@ pub fn solve(chain: Chain) -> Solution {
   claim result.chain == chain
 
   outcomes = Outcomes.find(chain)
-  var moves = List<List<Size>>(), passing = List<Size>()
-  for stage, counts in chain.counts {
+  var moves = List<Weights>(), passing = List<Size>()
+  never_left = Weights.zeros(chain.size())
+  for stage, row in chain.moves {
     if outcomes.is_passing(stage) {
-      if counts.sum() == 0 { panic("a work stage with no move out is a trap") }
-      moves.push(counts)
+      if row.total.is_zero() { panic("a work stage with no move out is a trap") }
+      moves.push(row)
       passing.push(stage)
     } else {
-      moves.push(List.filled(counts.size, 0))
+      moves.push(never_left)
     }
   }
 
@@ -72,8 +74,10 @@ pub fn solve(chain: Chain) -> Solution {
 }
 
 // Returns what a stage's rate adds to each passing stage's equation, as visits minus arrivals.
-fn coefficients(stage: Size, moves: [Size], passing: [Size]) -> List<Integer> {
-  passing.map(to => Integer.from_int((if to == stage { moves.sum() } else { 0 }) - moves[to]))
+fn coefficients(stage: Size, moves: Weights, passing: [Size]) -> List<Integer> {
+  passing.map(to => {
+    if to == stage { moves.total.sub(moves.by_stage[to]) } else { moves.by_stage[to].neg() }
+  })
 }
 
 pub fn Solution.from_stage(self, stage: Size) -> Forecast {
@@ -124,7 +128,7 @@ pub fn Solution.forecast(self, starts: [Size]) -> Forecast {
   whole = flow.scale.mul_int(starts.sum())
   var chances = List.filled(@outcomes.all.size, Integer.from_int(0))
   var visits = List<Fraction>(), trapped = Integer.from_int(0), spent = Integer.from_int(0)
-  for stage, rate in flow.rates {
+  for stage in 0..flow.rates.size {
     invariant visits.size == stage and chances.size == @outcomes.all.size
     invariant every done, each in visits { each.is_ratio(flow.visits(@moves, done), whole.value()) }
     invariant every at, chance in chances { chance.value() == @reaching(flow, at, stage) }
@@ -132,7 +136,7 @@ pub fn Solution.forecast(self, starts: [Size]) -> Forecast {
     invariant chances.sum(chance => chance.value())
       == range_list(0, stage).sum(done => flow.stopping(@moves, done))
 
-    times = rate.mul_int(max(@moves[stage].sum(), 1))
+    times = flow.count_visits(@moves, stage)
     visits.push(Fraction(times, whole))
     if @outcomes.of_stage[stage] is some(at) { chances[at] = chances[at].add(times) }
     if @outcomes.is_trapped(stage) {

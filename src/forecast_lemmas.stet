@@ -2,7 +2,7 @@
 part of forecast
 
 spec fn has_no_way_out(chain: Chain, group: [Bool]) -> Bool {
-  is_closed(chain.counts, group) and group.size == chain.size() and every stage in 0..group.size {
+  is_closed(chain.moves, group) and group.size == chain.size() and every stage in 0..group.size {
     if group[stage] { not chain.is_ending(stage) }
   }
 }
@@ -14,7 +14,7 @@ spec fn is_route(chain: Chain, starts: [Size], route: [Size]) -> Bool {
     and route.all(stage => stage < chain.size())
     and starts[route[0]] > 0
     and every step in 1..route.size {
-      not chain.is_ending(route[step - 1]) and chain.counts[route[step - 1]][route[step]] > 0
+      not chain.is_ending(route[step - 1]) and chain.moves[route[step - 1]].at(route[step]) > 0
     }
 }
 
@@ -141,7 +141,7 @@ proof fn unreachable_traps_are_unvisited(solution: Solution, flow: Flow) {
 
   prove every from in 0..chain.size() {
     every to in 0..chain.size() {
-      if group[from] and solution.moves[from][to] > 0 { group[to] }
+      if group[from] and solution.moves[from].at(to) > 0 { group[to] }
     }
   } by {
     prove every start in 0..chain.size() {

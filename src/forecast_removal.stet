@@ -41,7 +41,7 @@ pub spec fn Trial.relates(self, after: Int, before: Int, source: Int, target: In
 
 pub spec fn Trial.avoided(self) -> Int {
   if @original.chain.has_move(@from, @to) {
-    @after.flow.rate(@from) * @original.chain.counts[@from][@to]
+    @after.flow.rate(@from) * @original.chain.moves[@from].at(@to)
   } else {
     0
   }
@@ -90,7 +90,7 @@ proof fn only_the_move_changes(trial: Trial) {
   require trial.is_fair(), not trial.makes_a_trap()
   claim have_same_traps(trial.original, trial.changed)
   claim is_without(trial.changed.moves, trial.original.moves, trial.from, trial.to)
-  claim trial.original.moves[trial.from] == trial.original.chain.counts[trial.from]
+  claim trial.original.moves[trial.from] == trial.original.chain.moves[trial.from]
   claim trial.changed.moves[trial.from].sum() > 0
 
   original = trial.original
@@ -146,7 +146,7 @@ proof fn rates_after_removal(trial: Trial, source: Forecast, target: Forecast, w
     surplus_with_the_move(trial.changed.moves, moves, trial.from, trial.to, after, stage)
     surplus_is_linear(moves, old_scale, after, new_scale, before, stage)
     surplus_is_linear(moves, avoided, at_source, avoided, at_target, stage)
-    prove avoided == after[trial.from] * moves[trial.from][trial.to]
+    prove avoided == after[trial.from] * moves[trial.from].at(trial.to)
     prove surplus(moves, at_source, stage) == if stage == trial.from { old_scale } else { 0 }
     prove surplus(moves, at_target, stage) == if stage == trial.to { old_scale } else { 0 }
     prove old_scale * surplus(trial.changed.moves, after, stage)
@@ -203,7 +203,7 @@ proof fn totals_without_the_move(
   claim original.trapped(flow, size) == changed.trapped(flow, size)
   claim original.spent(flow, size)
     == changed.spent(flow, size)
-      + flow.rate(from) * original.moves[from][to]
+      + flow.rate(from) * original.moves[from].at(to)
         * original.chain.process.stages[from].cost.value()
 
   prove every stage in 0..size {
@@ -213,7 +213,7 @@ proof fn totals_without_the_move(
   }
 
   prove flow.visits(original.moves, from)
-    == flow.visits(changed.moves, from) + flow.rate(from) * original.moves[from][to]
+    == flow.visits(changed.moves, from) + flow.rate(from) * original.moves[from].at(to)
   sum_same(
     range_list(0, size),
     at => original.trapped_at(flow, at),
@@ -232,7 +232,7 @@ proof fn totals_without_the_move(
 pub proof fn the_only_way_out_is_taken(trial: Trial, source: Forecast, target: Forecast) {
   require trial.is_fair(), trial.makes_a_trap(), trial.has_ends(source, target)
 
-  spec count = trial.original.chain.counts[trial.from][trial.to]
+  spec count = trial.original.chain.moves[trial.from].at(trial.to)
   spec from_source = source.flow.rate(trial.from) * count
   spec one_more = target.flow.rate(trial.from) * count + source.flow.scale.value()
   claim from_source == one_more
@@ -284,7 +284,7 @@ proof fn the_new_trap_is_cut_off(trial: Trial) {
     trial.from,
     trial.to,
   )
-  claim trial.original.moves[trial.from] == trial.original.chain.counts[trial.from]
+  claim trial.original.moves[trial.from] == trial.original.chain.moves[trial.from]
 
   original = trial.original
   changed = trial.changed

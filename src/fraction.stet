@@ -14,10 +14,6 @@ pub fn Fraction.new(numerator: Integer, denominator: Integer) -> Fraction {
   Fraction { numerator, denominator }
 }
 
-pub fn Fraction.of(numerator: Int, denominator: Int) -> Fraction {
-  Fraction(Integer.from_int(numerator), Integer.from_int(denominator))
-}
-
 pub fn Fraction.sign(self) -> Int { @numerator.sign() }
 
 pub spec fn Fraction.is_ratio(self, numerator: Int, denominator: Int) -> Bool {

@@ -1,3 +1,7 @@
+fn Fraction.of(numerator: Int, denominator: Int) -> Fraction {
+  Fraction(Integer.from_int(numerator), Integer.from_int(denominator))
+}
+
 test "a fraction is written in lowest terms" {
   expect Fraction.of(6, 8).exact() == "3/4"
   expect Fraction.of(-6, 8).exact() == "-3/4"

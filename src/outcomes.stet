@@ -118,18 +118,18 @@ fn find_ways_out(chain: Chain, loops: [Size]) -> List<Bool> {
   claim every stage, first in loops { result[first] == not always_leads_back(chain, stage) }
 
   var has_way_out = List.filled(chain.size(), false)
-  for from, counts in chain.counts {
+  for from, moves in chain.moves {
     invariant every first, flag in has_way_out {
       flag == any done in 0..from { loops[done] == first and moves_off_loop(chain, loops, done) }
     }
 
     if chain.is_ending(from) { continue }
     var moves_off = false
-    for to, count in counts {
+    for to in 0..chain.size() {
       invariant moves_off
         == any done in 0..to { chain.has_move(from, done) and loops[done] != loops[from] }
 
-      if count > 0 and loops[to] != loops[from] { moves_off = true }
+      if moves.has(to) and loops[to] != loops[from] { moves_off = true }
     }
 
     if moves_off { has_way_out[loops[from]] = true }

@@ -53,12 +53,14 @@ fn describe_tickets(records: Records) -> Text {
 
 fn describe_moves(chain: Chain) -> Text {
   var rows = List<Row>()
-  for from, counts in chain.counts {
-    departures = chain.departures(from)
-    for to, count in counts {
-      if count == 0 { continue }
-      chance = Fraction.of(count, departures)
-      rows.push([move_name(chain, from, to), chance.percent(), "{count} of {departures}"])
+  for from, moves in chain.moves {
+    for to, count in moves.by_stage.value {
+      if count.is_zero() { continue }
+      rows.push([
+        move_name(chain, from, to),
+        moves.chance(to).percent(),
+        "{count} of {moves.total}",
+      ])
     }
   }
 

@@ -173,18 +173,18 @@ fn rework_moves(solution: Solution) -> List<(Size, Size)> {
   chain = solution.chain
   loops = routes.find_loops(chain)
   var moves = List<(Size, Size)>()
-  for from, counts in chain.counts {
+  for from, row in chain.moves {
     if not solution.outcomes.is_passing(from) { continue }
     is_off_loop = loops.map(first => first != loops[from])
     can_get_off = routes.find_leading(chain, is_off_loop, from + 1)
-    for to, count in counts {
+    for to in 0..chain.size() {
       invariant every move: (Size, Size) {
         moves.has(move)
           == ((move.0 < from or (move.0 == from and move.1 < to))
             and is_rework(chain, move.0, move.1))
       }
 
-      if count > 0 and not can_get_off[to] { moves.push((from, to)) }
+      if row.has(to) and not can_get_off[to] { moves.push((from, to)) }
     }
   }
 
@@ -209,7 +209,7 @@ fn try_removing(
   chain = solution.chain
   removal = apply_formula(
     from,
-    chain.counts[from][to],
+    chain.moves[from].by_stage[to],
     chain.process.stages[from].cost,
     source,
     target,
@@ -234,13 +234,13 @@ fn try_removing(
 // without solving the chain again.
 fn apply_formula(
   from: Size,
-  count: Size,
+  count: Integer,
   cost: Integer,
   source: Forecast,
   target: Forecast,
   new_ticket: Forecast,
 ) -> Removal {
-  claim is_by_formula(result, from, count, cost.value(), source, target, new_ticket)
+  claim is_by_formula(result, from, count.value(), cost.value(), source, target, new_ticket)
 
   determinant = determinant_without(from, count, source.flow, target.flow)
   if determinant.sign() == 0 { return :leaves_no_way_out }
@@ -252,7 +252,7 @@ fn apply_formula(
   visit_cost = cost.mul(new_ticket.flow.scale)
   extra_cost =
     target.spent_outside_traps.numerator.sub(source.spent_outside_traps.numerator).add(visit_cost)
-  times_taken = new_ticket.flow.rates[from].mul_int(count)
+  times_taken = new_ticket.flow.rates[from].mul(count)
   outside_traps = Fraction(
     times_taken.mul(extra_cost),
     determinant.mul(new_ticket.spent_outside_traps.denominator),
@@ -278,8 +278,8 @@ fn cuts_off_the_traps(
 }
 
 // Returns the new equations' determinant, which is zero if they have no solution.
-fn determinant_without(from: Size, count: Size, source: Flow, target: Flow) -> Integer {
-  claim result.value() == new_determinant(from, count, source, target)
+fn determinant_without(from: Size, count: Integer, source: Flow, target: Flow) -> Integer {
+  claim result.value() == new_determinant(from, count.value(), source, target)
 
-  source.scale.sub(source.rates[from].sub(target.rates[from]).mul_int(count))
+  source.scale.sub(source.rates[from].sub(target.rates[from]).mul(count))
 }

@@ -100,7 +100,7 @@ proof fn the_formula_is_right(trial: Trial, source: Forecast, target: Forecast, 
   require trial.before.flow.rate(trial.from) > 0
 
   spec chain = trial.original.chain
-  spec count = chain.counts[trial.from][trial.to]
+  spec count = chain.moves[trial.from].at(trial.to)
   spec cost = chain.process.stages[trial.from].cost.value()
 
   require is_by_formula(removal, trial.from, count, cost, source, target, trial.before)
@@ -161,7 +161,7 @@ proof fn the_formula_is_right(trial: Trial, source: Forecast, target: Forecast, 
 proof fn the_formula_finds_a_new_trap(trial: Trial, source: Forecast, target: Forecast) {
   require trial.is_fair(), trial.makes_a_trap(), trial.has_ends(source, target)
 
-  spec count = trial.original.chain.counts[trial.from][trial.to]
+  spec count = trial.original.chain.moves[trial.from].at(trial.to)
   claim new_determinant(trial.from, count, source.flow, target.flow) == 0
 
   forecast.the_only_way_out_is_taken(trial, source, target)

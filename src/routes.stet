@@ -55,7 +55,7 @@ pub fn find_leading(chain: Chain, is_goal: [Bool], lowest: Size) -> List<Bool> {
     }
 
     for from in lowest..size {
-      if is_found[from] or chain.counts[from][next] == 0 or chain.is_ending(from) { continue }
+      if is_found[from] or not chain.moves[from].has(next) or chain.is_ending(from) { continue }
       prove every goal in 0..size {
         if leads(chain, next, goal, lowest) { leads(chain, from, goal, lowest) }
       } by {
