@@ -11,28 +11,9 @@ import ./forecast { Forecast, Solution, Trial }
 import ./fraction { Fraction }
 import ./outcomes { is_in_trap }
 import ./routes { leads, share_a_loop }
+import ./savings { Saving, Verdict }
 
-pub data Step { from: Size, to: Size, removal: Removal }
-
-pub type Removal =
-  | saves(Saving)
-  | traps_more  // It has no saving, since that would put a finite price on being trapped.
-  | leaves_no_way_out
-
-// What a new ticket would save.
-pub data Saving {
-  outside_traps: Fraction,  // It's negative if more would be spent there.
-  makes_cost_finite: Bool,  // New tickets can be trapped today, and then none could.
-}
-
-// No finite amount is as much as making the cost finite.
-fn Saving.compare(self, other: Saving) -> Int {
-  if @makes_cost_finite == other.makes_cost_finite {
-    return @outside_traps.compare(other.outside_traps)
-  }
-
-  if @makes_cost_finite { 1 } else { -1 }
-}
+pub data Step { from: Size, to: Size, removal: Verdict }
 
 // The best step to remove, and what a new ticket could expect without it. `ties` has the other
 // steps that would save as much.
@@ -63,7 +44,8 @@ pub fn advise(solution: Solution, steps: [Step]) -> Advice? {
       and advice.best.saving.is_between(today, advice.after)
   }
 
-  best = try best_choice(steps)
+  found = try savings.find_best(steps.map(step => step.removal))
+  best = Choice { step: steps[found.at], saving: found.saving }
 
   // Solving the changed chain from scratch also checks the formula that the saving came from.
   before = solution.for_new_ticket()
@@ -73,60 +55,25 @@ pub fn advise(solution: Solution, steps: [Step]) -> Advice? {
     panic("a removal with a saving traps no more tickets")
   }
 
-  saved = Saving {
-    outside_traps: before.spent_outside_traps.sub(after.spent_outside_traps),
-    makes_cost_finite: before.cost() is none and after.cost() is not none,
-  }
-
+  saved = Saving.between(before, after)
   if saved.compare(best.saving) != 0 { panic("the formula gives the saving") }
   proof fraction.an_equal_is_the_same_difference(
     saved.outside_traps, best.saving.outside_traps, before.spent_outside_traps,
     after.spent_outside_traps,
   )
 
-  ties = steps.filter(step => {
-    step != best.step and step.removal is :saves(saving) and saving.compare(best.saving) == 0
-  })
-
-  Advice { best, after, ties }
+  Advice { best, after, ties: found.ties.map(at => steps[at]) }
 }
 
 pub spec fn Choice.is_best_of(self, steps: [Step]) -> Bool {
   @saving.is_positive()
     and steps.has(@step)
     and @step.removal == :saves(@saving)
-    and every step in steps { step.saves_at_most(@saving) }
+    and every step in steps { step.removal.saves_at_most(@saving) }
 }
 
 pub spec fn save_nothing(steps: [Step]) -> Bool {
-  every step in steps {
-    if step.removal is :saves(saving) { not saving.is_positive() }
-  }
-}
-
-fn best_choice(steps: [Step]) -> Choice? {
-  claim match result {
-    some(best) => best.is_best_of(steps)
-    none => save_nothing(steps)
-  }
-
-  var best: Choice? = none
-  for step in steps {
-    :saves(saving) = step.removal else continue
-    is_better = if best is some(leader) {
-      saving.compare(leader.saving) > 0
-    } else {
-      saving.makes_cost_finite or saving.outside_traps.sign() > 0
-    }
-
-    if is_better { best = Choice { step, saving } }
-  }
-
-  best
-}
-
-spec fn Step.saves_at_most(self, limit: Saving) -> Bool {
-  if @removal is :saves(saving) { saving.is_at_most(limit) } else { true }
+  every step in steps { step.removal.saves_nothing() }
 }
 
 // A move on a loop is rework if the ticket then can't get off the loop without visiting the stage
@@ -239,7 +186,7 @@ fn apply_formula(
   source: Forecast,
   target: Forecast,
   new_ticket: Forecast,
-) -> Removal {
+) -> Verdict {
   claim is_by_formula(result, from, count.value(), cost.value(), source, target, new_ticket)
 
   determinant = determinant_without(from, count, source.flow, target.flow)

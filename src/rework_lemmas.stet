@@ -10,27 +10,9 @@ spec fn traps_no_more(trial: Trial) -> Bool {
   not trial.makes_a_trap() and trial.after.trap_chance.is_at_most(trial.before.trap_chance)
 }
 
-pub spec fn Saving.is_between(self, before: Forecast, after: Forecast) -> Bool {
-  @outside_traps.is_difference(before.spent_outside_traps, after.spent_outside_traps)
-    and @makes_cost_finite
-      == (before.trap_chance.numerator.value() > 0 and after.trap_chance.numerator.value() <= 0)
-}
-
-spec fn Saving.is_positive(self) -> Bool {
-  @makes_cost_finite or @outside_traps.numerator.value() > 0
-}
-
-spec fn Saving.is_at_most(self, other: Saving) -> Bool {
-  if @makes_cost_finite == other.makes_cost_finite {
-    @outside_traps.is_at_most(other.outside_traps)
-  } else {
-    other.makes_cost_finite
-  }
-}
-
 spec fn saves(trial: Trial, saving: Saving) -> Bool { saving.is_between(trial.before, trial.after) }
 
-spec fn bears_out(trial: Trial, removal: Removal) -> Bool {
+spec fn bears_out(trial: Trial, removal: Verdict) -> Bool {
   match removal {
     :saves(saving) => traps_no_more(trial) and saves(trial, saving)
     :traps_more => not trial.makes_a_trap() and not traps_no_more(trial)
@@ -55,7 +37,7 @@ spec fn new_determinant(from: Int, count: Int, source: Flow, target: Flow) -> In
 // What `apply_formula` works out, for a move that's made `count` times from a stage that costs
 // `cost`.
 spec fn is_by_formula(
-  removal: Removal,
+  removal: Verdict,
   from: Int,
   count: Int,
   cost: Int,
@@ -95,7 +77,7 @@ spec fn is_all_the_risk(
   trapped > 0 and taken * extra_risk == determinant * trapped
 }
 
-proof fn the_formula_is_right(trial: Trial, source: Forecast, target: Forecast, removal: Removal) {
+proof fn the_formula_is_right(trial: Trial, source: Forecast, target: Forecast, removal: Verdict) {
   require trial.is_fair(), not trial.makes_a_trap(), trial.has_ends(source, target)
   require trial.before.flow.rate(trial.from) > 0
 
