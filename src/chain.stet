@@ -98,6 +98,13 @@ pub fn Chain.without_move(self, from: Size, to: Size) -> Chain {
   changed
 }
 
+// Returns a chain with other costs and moves, in which tickets start where they do in this one.
+pub fn Chain.altered(self, take process: Process, take moves: List<Weights>) -> Chain {
+  proved require process.stages.size == @size() and is_square(moves, @size())
+
+  Chain { process, moves, starts: @starts }
+}
+
 pub fn Chain.size(self) -> Size { @process.stages.size }
 
 pub fn Chain.name(self, stage: Size) -> Str { @process.stages[stage].name }
