@@ -14,9 +14,9 @@ pub data Stage { name: Text, kind: Kind, cost: Integer }
 pub data Process { stages: List<Stage>, cost_scale: Integer }
 
 // A decimal number, which is `digits` with `places` of them after the point.
-type Amount { digits: Nat, places: Size }
+pub data Amount { digits: Nat, places: Size }
 
-fn parse_amount(text: Str) -> Amount? {
+pub fn parse_amount(text: Str) -> Amount? {
   (whole, after_point) = text.cut('.')
   decimals = after_point else ""
   Amount {
@@ -25,7 +25,19 @@ fn parse_amount(text: Str) -> Amount? {
   }
 }
 
-fn power_of_ten(exponent: Size) -> Integer { Integer.from_int(10).pow(exponent) }
+pub fn read_cost(line: Int, text: Str) -> Amount {
+  parse_amount(text) else fail Problem {
+    line,
+    message: "the cost must be a number such as 0 or 12.50, not \"{text}\"",
+  }
+}
+
+pub fn power_of_ten(exponent: Size) -> Integer { Integer.from_int(10).pow(exponent) }
+
+// Returns the amount with its point moved right by `places`, which has to make it whole.
+pub fn Amount.scaled(self, places: Size) -> Integer {
+  @digits.to_integer().mul(power_of_ten(places - @places))
+}
 
 // Reads a stages file, which has the columns stage, kind and cost.
 pub fn read(contents: [u8]) -> Process {
@@ -39,19 +51,11 @@ pub fn read(contents: [u8]) -> Process {
 
     kind = Kind.from_name(cells[1].lower_ascii())
       else fail Problem { line, message: "the kind must be work or ending, not \"{cells[1]}\"" }
-    cost = parse_amount(cells[2]) else fail Problem {
-      line,
-      message: "the cost must be a number such as 0 or 12.50, not \"{cells[2]}\"",
-    }
-
-    listed[name] = (kind, cost)
+    listed[name] = (kind, read_cost(line, cells[2]))
   })
 
   places = listed.map((_, (_, cost)) => cost.places).max()
     else fail Problem { line: none, message: "no stages are listed" }
-  stages = listed.map((name, (kind, cost)) => {
-    Stage { name, kind, cost: cost.digits.to_integer().mul(power_of_ten(places - cost.places)) }
-  })
-
+  stages = listed.map((name, (kind, cost)) => Stage { name, kind, cost: cost.scaled(places) })
   Process { stages, cost_scale: power_of_ten(places) }
 }
