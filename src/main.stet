@@ -1,10 +1,13 @@
-// endup STAGES [HISTORIES]
+// endup [--plans PLANS] STAGES [HISTORIES]
 //
-// Reads the two files and prints the report. No other module uses a port.
+// Reads the files and prints the report. No other module uses a port.
 import cli
 import io
 import system
+import ./chain { Chain }
 import ./histories { Records }
+import ./plan { Plan }
+import ./plan_file
 import ./process
 import ./report
 import ./sheet { Problem }
@@ -14,9 +17,13 @@ data Options {
   stages: cli.File,  // CSV with the columns stage, kind (work or ending) and cost, in working order
   // CSV with the columns ticket and stage, oldest visit first (default: stdin)
   histories: cli.File?,
+  // CSV of changes to price, with the columns plan, stage, next, cut, instead and cost
+  plans: cli.File?,
 }
 
-Options is cli.Cli { stages as "STAGES", histories as "HISTORIES" }
+Options is cli.Cli {
+  stages as "STAGES", histories as "HISTORIES", plans as "--plans PLANS"
+}
 
 // A mistake in an input, worded with the place where it is.
 type Mistake { message: Text }
@@ -37,16 +44,28 @@ fn read_records(options: Options) -> Records {
   }
 }
 
+fn read_plans(file: cli.File, records: Records, today: Chain) -> List<Plan> {
+  plan_file.read(io.reader(file.path()).read_all(), records, today) catch Problem(problem) {
+    fail locate(problem, file.text())
+  }
+}
+
+fn make_report(options: Options) -> Text {
+  records = read_records(options)
+  today = Chain.observe(records.process, records.histories)
+  plans = if options.plans is some(file) { read_plans(file, records, today) } else { List<Plan>() }
+  report.write(records, today, plans)
+}
+
 fn main() -> u8 {
   options = cli.read<Options>("endup") catch e { return cli.report(e) }
-  records = read_records(options) catch e {
+  text = make_report(options) catch e {
     return match e {
       Mistake(mistake) => io.report(1, "endup: {system.unquoted_line(mistake.message)}")
       io.Error(error) => io.report(2, "endup: {error}")
     }
   }
 
-  text = report.write(records)
   io.with_stdout(add => add(text)) catch e {
     return io.report(3, "endup: the output is incomplete: {e}")
   }

@@ -3,12 +3,15 @@ import server/scenarios { CommandResult, run_command, start_command }
 
 const stages: [u8] = embed "../example/stages.csv"
 const tickets: [u8] = embed "../example/tickets.csv"
+const plans: [u8] = embed "../example/plans.csv"
+const plans_report: Str = embed "../example/plans.txt"
 const example_report: Str = embed "../example/report.txt"
 
 fn with_tool(scene: fn()) {
   scenarios.run(main, autostart: false, () => {
     scenarios.write_file("stages.csv", stages)
     scenarios.write_file("tickets.csv", tickets)
+    scenarios.write_file("plans.csv", plans)
     scene()
   })
 }
@@ -59,6 +62,36 @@ test "a damaged file gives a report or a mistake" (is_in_stages: Bool, position:
   with_tool(() => {
     scenarios.write_file(if is_in_stages { "stages.csv" } else { "tickets.csv" }, damaged)
     result = run_command("stages.csv tickets.csv")
+    expect result.exit_code == if result.stdout.is_empty() { 1 } else { 0 }
+  })
+}
+
+test "the example's plans follow today's report" with scenarios {
+  with_tool(() => {
+    expected = CommandResult { stdout: "{example_report}\n{plans_report}" }
+    expect run_command("--plans plans.csv stages.csv tickets.csv") == expected
+    expect run_command("stages.csv --plans plans.csv", input: tickets) == expected
+  })
+}
+
+test "an empty plans file exits with 1, and a missing one with 2" with scenarios {
+  with_tool(() => {
+    scenarios.write_file("plans.csv", "plan,stage,next,cut,instead,cost\n")
+    expect run_command("--plans plans.csv stages.csv tickets.csv")
+      == CommandResult { exit_code: 1, stderr: "endup: plans.csv: there are no plans\n" }
+    expect run_command("--plans x stages.csv tickets.csv")
+      == CommandResult { exit_code: 2, stderr: "endup: \"x\": no such file or folder\n" }
+  })
+}
+
+test "a damaged plans file gives a report or a mistake" (position: u16, new_byte: u8?)
+    with scenarios {
+  var damaged = copy plans
+  index = Int(position) % damaged.size
+  if new_byte is some(byte) { damaged[index] = byte } else { damaged.truncate(index) }
+  with_tool(() => {
+    scenarios.write_file("plans.csv", damaged)
+    result = run_command("--plans plans.csv stages.csv tickets.csv")
     expect result.exit_code == if result.stdout.is_empty() { 1 } else { 0 }
   })
 }

@@ -71,8 +71,8 @@ fn cut_moves(today: Weights, cuts: Cuts, whole: Integer) -> Weights {
   // Multiplying every weight by `uncut` keeps the parts of `to_share` whole.
   var by_stage = List<Weight>()
   for to, weight in today.by_stage.value {
-    shared = if cuts.has(to) { zero } else { to_share.mul(weight) }
-    by_stage.push(placed[to].mul(uncut).add(shared))
+    scaled = placed[to].mul(uncut)
+    by_stage.push(if cuts.has(to) { scaled } else { scaled.add(to_share.mul(weight)) })
   }
 
   Weights(by_stage)

@@ -2,19 +2,22 @@
 // fraction can be too long to take in.
 import printf
 import unicode
+import ./appraisal
 import ./chain { Chain }
 import ./forecast { Forecast, Solution }
 import ./fraction { Fraction }
 import ./histories { Records }
 import ./outcomes { Outcomes }
-import ./rework { Step }
+import ./plan { Plan }
+import ./rework
+import ./savings { Saving, Verdict }
 
 type Row = List<Text>
 
 const not_finite = "not finite"
 
-pub fn write(records: Records) -> Text {
-  chain = Chain.observe(records.process, records.histories)
+// `chain` is the one that `records` describe.
+pub fn write(records: Records, chain: Chain, plans: [Plan]) -> Text {
   solution = forecast.solve(chain)
   var sections: List<Text> = [
     describe_tickets(records),
@@ -29,6 +32,7 @@ pub fn write(records: Records) -> Text {
 
   sections.push(section("For a new ticket", forecast_rows(solution, solution.for_new_ticket())))
   sections.extend(describe_rework(solution))
+  if not plans.is_empty() { sections.extend(describe_plans(solution, plans)) }
   sections.filter(text => not text.is_empty()).join("\n")
 }
 
@@ -123,36 +127,77 @@ fn cost_rows(expected: Forecast) -> List<Row> {
   rows
 }
 
+fn scope_of_savings(today: Solution) -> Text {
+  if today.outcomes.all.any(outcome => outcome is :trap(_)) { " outside traps" } else { "" }
+}
+
 fn describe_rework(solution: Solution) -> List<Text> {
-  has_traps = solution.outcomes.all.any(outcome => outcome is :trap(_))
-  scope = if has_traps { " outside traps" } else { "" }
+  scope = scope_of_savings(solution)
   steps = rework.find_steps(solution)
   if steps.is_empty() { return [line("There are no rework steps{scope}.")] }
 
-  rows = steps.map(step => step_row(solution.chain, step))
-  savings = section("Saving per new ticket{scope}, if one rework step is removed", rows)
+  rows = steps.map(step => verdict_row(move_name(solution.chain, step.from, step.to), step.removal))
+  listing = section("Saving per new ticket{scope}, if one rework step is removed", rows)
   advice = rework.advise(solution, steps)
-    else return [savings, line("No rework step can be removed at a saving.")]
+    else return [listing, line("No rework step can be removed at a saving.")]
 
   best = move_name(solution.chain, advice.best.step.from, advice.best.step.to)
-  gain = if advice.best.saving.makes_cost_finite {
-    "which makes the expected cost finite"
-  } else {
-    "saving {advice.best.saving.outside_traps.rounded()} per new ticket{scope}"
-  }
-
-  var verdict = line("Best step to remove: {best}, {gain}")
+  var verdict = line("Best step to remove: {best}, {describe_gain(advice.best.saving, scope)}")
   for tie in advice.ties {
     verdict += line("Tied with: {move_name(solution.chain, tie.from, tie.to)}")
   }
 
   rows_after = chance_rows(solution, advice.after) + cost_rows(advice.after)
-  [savings, verdict, section("For a new ticket, without {best}", rows_after)]
+  [listing, verdict, section("For a new ticket, without {best}", rows_after)]
 }
 
-fn step_row(chain: Chain, step: Step) -> Row {
-  name = move_name(chain, step.from, step.to)
-  match step.removal {
+fn describe_plans(today: Solution, plans: [Plan]) -> List<Text> {
+  var sections = List<Text>(), rows = List<Row>(), verdicts = List<Verdict>()
+  for plan in plans {
+    priced = appraisal.appraise(plan, today)
+    changed = priced.changed
+    sections.push(section("Plan {plan.name}", change_rows(plan, today.chain, changed.chain)))
+    sections.push(describe_traps(changed.chain, changed.outcomes))
+    heading = "For a new ticket, with plan {plan.name}"
+    sections.push(section(heading, forecast_rows(changed, priced.after)))
+    rows.push(verdict_row(plan.name, priced.verdict))
+    verdicts.push(priced.verdict)
+  }
+
+  scope = scope_of_savings(today)
+  sections.push(section("Saving per new ticket{scope}, by plan", rows))
+  best = savings.find_best(verdicts) else return sections + [line("No plan gives a saving.")]
+  var advice = line("Best plan: {plans[best.at].name}, {describe_gain(best.saving, scope)}")
+  for tie in best.ties { advice += line("Tied with: {plans[tie].name}") }
+  sections + [advice]
+}
+
+fn change_rows(plan: Plan, today: Chain, changed: Chain) -> List<Row> {
+  var rows = List<Row>()
+  for from in plan.cuts.keys().sorted() {
+    moves = changed.moves[from]
+    for to in 0..today.size() {
+      if today.moves[from].has(to) or moves.has(to) {
+        rows.push(chance_row(move_name(today, from, to), moves.chance(to)))
+      }
+    }
+  }
+
+  for stage in plan.costs.keys().sorted() {
+    cost = Fraction(changed.process.stages[stage].cost, changed.process.cost_scale)
+    rows.push(amount_row("cost of {today.name(stage)}", cost))
+  }
+
+  rows
+}
+
+fn describe_gain(saving: Saving, scope: Str) -> Text {
+  if saving.makes_cost_finite { return "which makes the expected cost finite" }
+  "saving {saving.outside_traps.rounded()} per new ticket{scope}"
+}
+
+fn verdict_row(name: Str, verdict: Verdict) -> Row {
+  match verdict {
     :saves(saving) => {
       note = if saving.makes_cost_finite { ", and no new ticket would be trapped" } else { "" }
       [name, saving.outside_traps.rounded(), saving.outside_traps.exact() + note]

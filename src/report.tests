@@ -1,11 +1,18 @@
 import random
 import ./model
+import ./plan_file
 import ./process
 import ./samples { records_of }
 
+fn report_on(records: Records, plans_file: Str? = none) -> Text {
+  today = Chain.observe(records.process, records.histories)
+  plans = if plans_file is some(text) { plan_file.read(text, records, today) } else { List<Plan>() }
+  write(records, today, plans)
+}
+
 // Returns the report, or the reason that there's none.
 fn report(words: Str) -> Text {
-  write(records_of(words)) catch problem { problem.message }
+  report_on(records_of(words)) catch problem { problem.message }
 }
 
 test "unfinished tickets are counted, and traps are named" {
@@ -35,7 +42,7 @@ test "a stage's name can't control the terminal" {
   var records = records_of("aba c")
   records.process.stages[0].name = "\u{1b}[2J"
   records.no_onward_route[0].name = "\u{1b}[2J"
-  expect not write(records).contains("\u{1b}")
+  expect not report_on(records).contains("\u{1b}")
 }
 
 test "a trap has a chance of its own, and no finite visits or cost" {
@@ -152,6 +159,15 @@ fn model_report(words: Str) -> Text {
   model.report(stages, visits)
 }
 
+const plans_header = "plan,stage,next,cut,instead,cost\n"
+
+test "a plan's name can't control the terminal" {
+  name = "p\u{1b}\t\nq"
+  rows = "\"{name}\",a,,,,0\n\"{name}2\",a,,,,0"
+  text = report_on(records_of("aY"), plans_header + rows)
+  expect text.count("p\u{fffd}\u{fffd}\u{fffd}q") == 8
+}
+
 type Work = a | b | c | d | e
 type Close = unfinished | solved | abandoned
 type Route = List<Work> where 1 <= it.size <= 6
@@ -221,7 +237,7 @@ fn expect_model_report(listed: [Listed], visits: [model.Visit]) {
 
   rows = visits.map(visit => "{visit.ticket},s{visit.stage}\n").join("")
   contents = "ticket,stage\n{rows}"
-  text = write(histories.read(contents, process.read(stages_file))) catch problem {
+  text = report_on(histories.read(contents, process.read(stages_file))) catch problem {
     problem.message
   }
 
