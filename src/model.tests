@@ -6,6 +6,11 @@ pub data Stage { name: Text, is_ending: Bool, cost_in_thousandths: Int }
 // A row of the histories file. `stage` is a position in the stages file.
 pub data Visit { ticket: Int, stage: Int }
 
+// Rows of the plans file. A share is counted in eighths.
+pub data Change { plan: Text, stage: Int, action: Action }
+pub type Action = cost(thousandths: Int) | cut(Cut)
+pub data Cut { next: Int, eighths: Int, instead: Int? }
+
 type Model { stages: List<Stage>, counts: List<List<Int>>, starts: List<Int> }
 
 // It's in lowest terms, and `bottom` is positive.
@@ -20,6 +25,10 @@ fn Ratio.new(top: i128, bottom: i128) -> Ratio {
 fn Ratio.minus(self, other: Ratio) -> Ratio {
   Ratio(@top * other.bottom - other.top * @bottom, @bottom * other.bottom)
 }
+
+fn Ratio.plus(self, other: Ratio) -> Ratio { @minus(Ratio(-other.top, other.bottom)) }
+
+fn Ratio.times(self, top: Int, bottom: Int) -> Ratio { Ratio(@top * top, @bottom * bottom) }
 
 fn Ratio.exact(self) -> Text {
   if @bottom == 1 { "{@top}" } else { "{@top}/{@bottom}" }
@@ -176,8 +185,33 @@ fn Model.is_rework(self, from: Int, to: Int) -> Bool {
     and @reached(to, lowest: from + 1).all(stage => @reached(stage).has(from))
 }
 
-// A removal that traps no more tickets, and the model that it leaves.
-type Candidate { step: Text, without: Model }
+// A removal or a plan that traps no more tickets, and the model that it leaves.
+type Candidate { name: Text, changed: Model }
+
+fn Model.judge(
+  self,
+  name: Str,
+  changed: Model,
+  edit candidates: List<Candidate>,
+) -> (Text, Text, Text) {
+  if @all().any(stage => changed.is_trapped(stage) and not @is_trapped(stage)) {
+    return (name, "none", "tickets would have no way out")
+  }
+
+  if changed.trap_chance(@starts).minus(@trap_chance(@starts)).top > 0 {
+    return (name, "none", "more tickets would be trapped")
+  }
+
+  candidates.push(Candidate { name, changed })
+  saving = @spent(@starts).minus(changed.spent(@starts))
+  is_cure = changed.is_finite() and not @is_finite()
+  note = if is_cure { ", and no new ticket would be trapped" } else { "" }
+  (name, saving.rounded(), saving.exact() + note)
+}
+
+fn Model.scope(self) -> Text {
+  if @traps().is_empty() { "" } else { " outside traps" }
+}
 
 fn Model.rework(self) -> List<Text> {
   var rows = List<(Text, Text, Text)>(), candidates = List<Candidate>()
@@ -186,24 +220,14 @@ fn Model.rework(self) -> List<Text> {
       step = "{@name(from)} -> {@name(to)}"
       var without = copy self
       without.counts[from][to] = 0
-      if without.is_trapped(from) {
-        rows.push((step, "none", "tickets would have no way out"))
-      } else if without.trap_chance(@starts).minus(@trap_chance(@starts)).top > 0 {
-        rows.push((step, "none", "more tickets would be trapped"))
-      } else {
-        saving = @spent(@starts).minus(without.spent(@starts))
-        is_cure = without.is_finite() and not @is_finite()
-        note = if is_cure { ", and no new ticket would be trapped" } else { "" }
-        rows.push((step, saving.rounded(), saving.exact() + note))
-        candidates.push(Candidate { step, without })
-      }
+      rows.push(@judge(step, without, edit candidates))
     }
   }
 
-  scope = if @traps().is_empty() { "" } else { " outside traps" }
+  scope = @scope()
   if rows.is_empty() { return ["There are no rework steps{scope}.\n"] }
   [table_text("Saving per new ticket{scope}, if one rework step is removed", rows)]
-    + @advice(candidates, scope)
+    + @advice(candidates)
 }
 
 fn Model.is_finite(self) -> Bool { @trap_chance(@starts).top == 0 }
@@ -213,24 +237,103 @@ fn Model.is_cheaper_than(self, other: Model) -> Bool {
   @spent(@starts).minus(other.spent(@starts)).top < 0
 }
 
-fn Model.advice(self, candidates: [Candidate], scope: Str) -> List<Text> {
+// Returns the first of the cheapest candidates, and the words that name it and its ties.
+fn Model.choose(self, candidates: [Candidate]) -> (Candidate, Text)? {
   cheapest = candidates.filter(one => {
-    one.without.is_cheaper_than(self)
-      and not candidates.any(other => other.without.is_cheaper_than(one.without))
+    one.changed.is_cheaper_than(self)
+      and not candidates.any(other => other.changed.is_cheaper_than(one.changed))
   })
 
-  best = cheapest.first() else return ["No rework step can be removed at a saving.\n"]
-  gain = if best.without.is_finite() and not @is_finite() {
+  best = try cheapest.first()
+  gain = if best.changed.is_finite() and not @is_finite() {
     "which makes the expected cost finite"
   } else {
-    "saving {@spent(@starts).minus(best.without.spent(@starts)).rounded()} per new ticket{scope}"
+    "saving {@spent(@starts).minus(best.changed.spent(@starts)).rounded()} per new ticket{@scope()}"
   }
 
-  ties = cheapest[1..].map(tie => "Tied with: {tie.step}\n").join("")
+  ties = cheapest[1..].map(tie => "Tied with: {tie.name}\n").join("")
+  (best, "{best.name}, {gain}\n{ties}")
+}
+
+fn Model.advice(self, candidates: [Candidate]) -> List<Text> {
+  (best, words) = @choose(candidates) else return ["No rework step can be removed at a saving.\n"]
   [
-    "Best step to remove: {best.step}, {gain}\n{ties}",
-    best.without.forecast("For a new ticket, without {best.step}", @starts, with_visits: false),
+    "Best step to remove: {words}",
+    best.changed.forecast("For a new ticket, without {best.name}", @starts, with_visits: false),
   ]
+}
+
+// Returns the chance of each move out of a stage, after making the cuts one by one.
+fn Model.chances_after(self, from: Int, cuts: [Cut]) -> List<Ratio> {
+  counts = @counts[from]
+  uncut = @all().filter(to => counts[to] > 0 and not cuts.any(cut => cut.next == to))
+  var chances = counts.map(count => Ratio(count, counts.sum()))
+  for cut in cuts {
+    taken = Ratio(counts[cut.next], counts.sum()).times(cut.eighths, 8)
+    chances[cut.next] = chances[cut.next].minus(taken)
+    if cut.instead is some(to) {
+      chances[to] = chances[to].plus(taken)
+    } else {
+      for to in uncut {
+        chances[to] = chances[to].plus(taken.times(counts[to], uncut.sum(other => counts[other])))
+      }
+    }
+  }
+
+  chances
+}
+
+// Returns the least counts that give these chances.
+fn counts_for(chances: [Ratio]) -> List<Int> {
+  var total: i128 = 1
+  for chance in chances { total *= Ratio(total, chance.bottom).bottom }
+  counts = chances.map(chance => Int(chance.top * total / chance.bottom))
+  expect counts.sum() == total
+  counts
+}
+
+// Returns the model that a plan's rows leave, and the lines that list its changes.
+fn Model.under(self, plan: [Change]) -> (Model, List<(Text, Text, Text)>) {
+  var changed = copy self, moves = List<(Text, Text, Text)>(), costs = List<(Text, Text, Text)>()
+  for stage in @all() {
+    var cuts = List<Cut>()
+    for change in plan.filter(row => row.stage == stage) {
+      match change.action {
+        :cut(cut) => cuts.push(cut)
+        :cost(thousandths) => {
+          changed.stages[stage].cost_in_thousandths = thousandths
+          cost = Ratio(thousandths, 1000)
+          costs.push(("cost of {@name(stage)}", cost.rounded(), cost.exact()))
+        }
+      }
+    }
+
+    if cuts.is_empty() { continue }
+    chances = @chances_after(stage, cuts)
+    changed.counts[stage] = counts_for(chances)
+    for to, chance in chances {
+      if @counts[stage][to] == 0 and not cuts.any(cut => cut.instead == to) { continue }
+      moves.push(("{@name(stage)} -> {@name(to)}", chance.percent(), chance.exact()))
+    }
+  }
+
+  (changed, moves + costs)
+}
+
+fn Model.plans(self, changes: [Change]) -> List<Text> {
+  if changes.is_empty() { return [] }
+  var sections = List<Text>(), rows = List<(Text, Text, Text)>(), candidates = List<Candidate>()
+  for name, plan in changes.group_by(change => change.plan) {
+    (changed, lines) = @under(plan)
+    sections.push(table_text("Plan {name}", lines))
+    sections.push(changed.traps().map(first => changed.trap_line(first)).join(""))
+    sections.push(changed.forecast("For a new ticket, with plan {name}", @starts))
+    rows.push(@judge(name, changed, edit candidates))
+  }
+
+  sections.push(table_text("Saving per new ticket{@scope()}, by plan", rows))
+  (_, words) = @choose(candidates) else return sections + ["No plan gives a saving.\n"]
+  sections + ["Best plan: {words}"]
 }
 
 fn Model.observed_moves(self) -> Text {
@@ -285,10 +388,21 @@ fn Model.opening(self, visits: [Visit]) -> Text {
   text
 }
 
+fn Model.cut_off(self, visits: [Visit]) -> Model {
+  Model(@stages, visits.filter(visit => not @has_no_onward_route(visit.stage)))
+}
+
+// Returns each stage that's in the report, with the targets of its observed moves.
+pub fn reported_moves(stages: [Stage], visits: [Visit]) -> Map<Int, List<Int>> {
+  model = Model(stages, visits).cut_off(visits)
+  reported = model.all().filter(stage => model.is_ending(stage) or model.is_visited(stage))
+  Map.of(reported, from => (from, model.all().filter(to => model.counts[from][to] > 0)))
+}
+
 // Returns the report, or the reason that there's none.
-pub fn report(stages: [Stage], visits: [Visit]) -> Text {
+pub fn report(stages: [Stage], visits: [Visit], changes: [Change] = []) -> Text {
   whole = Model(stages, visits)
-  model = Model(stages, visits.filter(visit => not whole.has_no_onward_route(visit.stage)))
+  model = whole.cut_off(visits)
   if model.starts.sum() == 0 { return "no ticket has an onward route" }
 
   traps = model.traps().map(first => model.trap_line(first)).join("")
@@ -299,5 +413,5 @@ pub fn report(stages: [Stage], visits: [Visit]) -> Text {
   }
 
   sections.push(model.forecast("For a new ticket", model.starts))
-  (sections + model.rework()).filter(text => text != "").join("\n")
+  (sections + model.rework() + model.plans(changes)).filter(text => text != "").join("\n")
 }

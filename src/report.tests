@@ -227,21 +227,42 @@ table Cost   | written: Str | thousandths: Int {
 
 data Listed { is_ending: Bool, cost: Cost }
 
-// Writes both files, and compares what the program makes of them with the model's report.
-fn expect_model_report(listed: [Listed], visits: [model.Visit]) {
-  var stages_file = "stage,kind,cost\n", stages = List<model.Stage>()
+fn model_stages(listed: [Listed]) -> List<model.Stage> {
+  List.filled_by(listed.size, at => model.Stage {
+    name: "s{at}",
+    is_ending: listed[at].is_ending,
+    cost_in_thousandths: listed[at].cost.thousandths,
+  })
+}
+
+fn plan_row(change: model.Change) -> Text {
+  cells = match change.action {
+    :cost(thousandths) => ",,,{(F64(thousandths) / 1000.0)}"
+    :cut(cut) => {
+      instead = if cut.instead is some(to) { "s{to}" } else { "" }
+      "s{cut.next},{F64(cut.eighths) * 12.5}%,{instead},"
+    }
+  }
+
+  "{change.plan},s{change.stage},{cells}\n"
+}
+
+// Writes the files, and compares what the program makes of them with the model's report.
+fn expect_model_report(listed: [Listed], visits: [model.Visit], changes: [model.Change] = []) {
+  var stages_file = "stage,kind,cost\n"
   for at, Listed { is_ending, cost } in listed {
     stages_file += "s{at},{if is_ending { "ending" } else { "work" }},{cost.written}\n"
-    stages.push(model.Stage { name: "s{at}", is_ending, cost_in_thousandths: cost.thousandths })
   }
 
   rows = visits.map(visit => "{visit.ticket},s{visit.stage}\n").join("")
   contents = "ticket,stage\n{rows}"
-  text = report_on(histories.read(contents, process.read(stages_file))) catch problem {
+  plans = plans_header + changes.map(change => plan_row(change)).join("")
+  plans_file: Str? = if changes.is_empty() { none } else { plans }
+  text = report_on(histories.read(contents, process.read(stages_file)), plans_file) catch problem {
     problem.message
   }
 
-  expect text == model.report(stages, visits)
+  expect text == model.report(model_stages(listed), visits, changes)
 }
 
 // Three tickets are open at a time, so their rows are mixed. Each stage has only a few moves, so
@@ -273,6 +294,53 @@ test "any stages, with mixed rows, match the model" (seed: u32) {
     })
 
     expect_model_report(listed, random_visits(edit rng, listed))
+  }
+}
+
+// Half of the cuts take the whole move, so that plans often make traps and avoid them.
+fn random_plan(edit rng: random.Rng, plan: Str, moves: Map<Int, List<Int>>) -> List<model.Change> {
+  var stages = moves.keys(), changes = List<model.Change>()
+  rng.shuffle(edit stages)
+  for stage in stages.first_items(3) {
+    if rng.below(3) == 0 {
+      cost = Cost.all[rng.below(Cost.all.size)]
+      changes.push(model.Change { plan, stage, action: :cost(cost.thousandths) })
+    }
+
+    observed = moves.get(stage) else panic("it's a key")
+    var targets = List<Int>()
+    for next in observed {
+      if rng.below(2) == 0 { targets.push(next) }
+    }
+
+    for next in targets {
+      is_blank = targets.size < observed.size and rng.below(2) == 0
+      others = stages.filter(other => other != next)
+      if others.is_empty() { continue }
+      instead = if is_blank { none } else { some(others[rng.below(others.size)]) }
+      eighths = if rng.below(2) == 0 { 8 } else { 1 + rng.below(7) }
+      changes.push(model.Change { plan, stage, action: :cut(model.Cut { next, eighths, instead }) })
+    }
+  }
+
+  changes
+}
+
+test "any plans, with mixed rows, match the model" (seed: u32) {
+  set_time_limit(120s)
+
+  var rng = random.new(seed)
+  for size in 1..=6 {
+    listed = List.filled_by(size, _ => {
+      Listed { is_ending: rng.below(4) == 0, cost: Cost.all[rng.below(Cost.all.size)] }
+    })
+
+    visits = random_visits(edit rng, listed)
+    moves = model.reported_moves(model_stages(listed), visits)
+    var changes = List<model.Change>()
+    for plan in ["p", "q", "r", "s"] { changes.extend(random_plan(edit rng, plan, moves)) }
+    rng.shuffle(edit changes)
+    expect_model_report(listed, visits, changes)
   }
 }
 
