@@ -1,0 +1,31 @@
+#!/bin/sh
+# Twenty plans for a million tickets over ten stages. As in large.sh, this is the gambler's ruin, so a
+# new ticket makes 22 visits today. Plan k cuts every move down, which leaves 5.5 visits, and makes
+# the ending cost k. So it saves 16.5 - k.
+set -eu
+
+awk 'BEGIN {
+  print "stage,kind,cost\ns0,ending,0\ns11,ending,0"
+  for (i = 1; i <= 10; i++) print "s" i ",work,1"
+}' > stages.csv
+
+awk 'BEGIN {
+  print "ticket,stage"
+  for (t = 0; t < 1000000; t++) {
+    i = int(t / 2) % 10 + 1
+    print t ",s" i "\n" t ",s" (t % 2 ? i + 1 : i - 1)
+  }
+}' > tickets.csv
+
+awk 'BEGIN {
+  print "plan,stage,next,cut,instead,cost"
+  for (k = 20; k >= 1; k--) print "p" k ",s11,,,," k
+  for (i = 1; i <= 10; i++) for (k = 1; k <= 20; k++) print "p" k ",s" i ",s" (i - 1) ",100%,,"
+}' > plans.csv
+
+"$PROGRAM" stages.csv tickets.csv > today
+timeout 30 "$PROGRAM" --plans plans.csv stages.csv tickets.csv > report
+
+head -n "$(wc -l < today)" report | diff today -
+test "$(awk '$1 ~ /^p[0-9]+$/ && $3 == (33 - 2 * substr($1, 2)) "/2"' report | wc -l)" -eq 20
+tail -n 1 report | grep -qxF 'Best plan: p1, saving 15.50 per new ticket'
