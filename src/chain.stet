@@ -55,17 +55,30 @@ pub fn Chain.observe(process: Process, histories: [History]) -> Chain {
   size = process.stages.size
   var starts = List<Size>.filled(size, 0)
   var counts = List.filled(size, starts)
-  for history in histories {
+  for done, history in histories {
+    invariant every from in 0..size {
+      every to in 0..size {
+        counts[from][to] == histories[..done].sum(earlier => times_moved(earlier, from, to))
+      }
+    }
+
     starts[history[0]] += 1
     count_moves(edit counts, history)
   }
 
-  never_left = Weights.zeros(size)
-  moves = counts.map(row => {
-    if row.all(count => count == 0) { never_left } else { Weights.of_counts(row) }
-  })
+  Chain { process, moves: weigh(counts), starts }
+}
 
-  Chain { process, moves, starts }
+// The stages that were never left share one row, since there may be thousands of endings.
+fn weigh(counts: [List<Size>]) -> List<Weights> {
+  proved require every row in counts { row.size == counts.size }
+  claim is_square(result, counts.size)
+  claim every from in 0..counts.size {
+    every to in 0..counts.size { result[from].at(to) == counts[from][to] }
+  }
+
+  never_left = Weights.zeros(counts.size)
+  counts.map(row => if row.all(count => count == 0) { never_left } else { Weights.of_counts(row) })
 }
 
 fn count_moves(edit counts: List<List<Size>>, history: History) {

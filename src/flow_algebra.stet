@@ -162,6 +162,13 @@ pub proof fn fewer_leave(changed: [Weights], moves: [Weights], from: Int, to: In
   require is_without(changed, moves, from, to), 0 <= stage < moves.size
   claim changed[stage].sum()
     == moves[stage].sum() - if stage == from { moves[from].at(to) } else { 0 }
+
+  sum_differs_at(
+    range_list(0, moves.size),
+    to,
+    at => changed[stage].at(at),
+    at => moves[stage].at(at),
+  )
 }
 
 // To the old equations, it's as if the move were still made, and each time taken back.

@@ -19,7 +19,9 @@ pub spec fn is_cut_off(
           group[target] or moves[source].at(target) == 0 or (source == from and target == to)
         }
       } else {
-        changed[source] == moves[source]
+        changed[source].sum() == moves[source].sum() and every target in 0..group.size {
+          changed[source].at(target) == moves[source].at(target)
+        }
       }
     }
 }

@@ -9,7 +9,7 @@ pub type Weight = Integer where it.sign() >= 0
 // `by_stage` has the weight of the move to each stage. It's frozen so that copies of a chain, and
 // all its endings, can share their rows.
 pub type Weights { pub readonly by_stage: Frozen<List<Weight>>, pub readonly total: Weight }
-  claim @total.value() == range_list(0, @size()).sum(to => @at(to))
+  claim @total.value() == range_list(0, @by_stage.size).sum(to => @by_stage[to].value())
 
 pub fn Weights.new(take by_stage: List<Weight>) -> Weights {
   claim result.by_stage.value == old by_stage
@@ -40,7 +40,7 @@ pub fn Weights.zeros(size: Size) -> Weights {
 pub fn Weights.size(self) -> Size { @by_stage.size }
 
 pub spec fn Weights.at(self, to: Int) -> Int {
-  claim result >= 0
+  claim 0 <= result <= @sum()
 
   if 0 <= to < @size() { @by_stage[to].value() } else { 0 }
 }
