@@ -1,16 +1,33 @@
 // Solves the process that a plan would leave, and compares it with today's.
-import ./forecast { Forecast, Solution }
+part appraisal_lemmas
+
+import ./forecast { Forecast, Solution, can_visit }
+import ./fraction
+import ./outcomes { is_in_trap }
 import ./plan { Plan }
-import ./savings { Saving, Verdict }
+import ./savings { Best, Saving, Verdict }
 
 // `after` is what a new ticket could expect in the `changed` process.
 pub data Appraisal { changed: Solution, after: Forecast, verdict: Verdict }
 
 // A plan may change many stages at once, so its chain is solved from scratch.
 pub fn appraise(plan: Plan, today: Solution) -> Appraisal {
+  // The forecast is that of a new ticket under the plan, and its chances total exactly one.
+  claim plan.turns(today.chain, result.changed.chain)
+  claim result.changed.gives(result.after) and result.after.flow.starts == today.chain.starts
+
+  // The cost is finite exactly if a new ticket can't reach a trap.
+  claim (result.after.cost() is none) == any stage in 0..today.chain.size() {
+    is_in_trap(result.changed.chain, stage)
+      and can_visit(result.changed.chain, today.chain.starts, stage)
+  }
+
+  claim if today.for_new_ticket() returns before { result.is_right(today, before) }
+
   changed = forecast.solve(plan.apply(today.chain))
   before = today.for_new_ticket()
   after = changed.for_new_ticket()
+  proof forecast.only_a_trap_rules_out_a_finite_cost(changed, after)
   verdict: Verdict = if traps_a_new_stage(today, changed) {
     :leaves_no_way_out
   } else if after.trap_chance.compare(before.trap_chance) > 0 {
@@ -23,6 +40,9 @@ pub fn appraise(plan: Plan, today: Solution) -> Appraisal {
 }
 
 fn traps_a_new_stage(today: Solution, changed: Solution) -> Bool {
+  proved require changed.chain.size() == today.chain.size()
+  claim result == has_a_new_trap(today, changed)
+
   for stage in 0..today.chain.size() {
     if changed.outcomes.is_trapped(stage) and not today.outcomes.is_trapped(stage) { return true }
   }

@@ -76,7 +76,7 @@ proof fn route_stays_outside(
   }
 }
 
-spec fn can_visit(chain: Chain, starts: [Size], stage: Int) -> Bool {
+pub spec fn can_visit(chain: Chain, starts: [Size], stage: Int) -> Bool {
   any start in 0..starts.size { starts[start] > 0 and reaches(chain, start, stage) }
 }
 

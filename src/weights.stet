@@ -13,6 +13,7 @@ pub type Weights { pub readonly by_stage: Frozen<List<Weight>>, pub readonly tot
 
 pub fn Weights.new(take by_stage: List<Weight>) -> Weights {
   claim result.by_stage.value == old by_stage
+  claim result.sum() == (old by_stage).sum(weight => weight.value())
 
   var total: Weight = Integer.from_int(0)
   for to, weight in by_stage {
