@@ -2,7 +2,8 @@
 
 Works out where work items end up. From past ticket histories and a cost for each visit to a stage,
 it prints, as exact fractions, the chance of each ending, the expected visits and the expected cost
-from every stage. It then names the rework step whose removal would save most.
+from every stage. It then names the rework step whose removal would save most, and it can
+price [plans of your own](#pricing-plans).
 
     stet build
     tmp/main example/stages.csv example/tickets.csv
@@ -30,8 +31,39 @@ With no second file, it reads the histories from standard input.
       ends in abandoned  31.33%  73/233
       expected cost       64.57  15045/233
 
+## Pricing plans
+    tmp/main --plans example/plans.csv example/stages.csv example/tickets.csv
+
+In [example/plans.csv](example/plans.csv), a checklist makes repairs dearer, but half of the tickets
+that review would have sent back are solved. The other plan stops two steps at once:
+
+    plan,stage,next,cut,instead,cost
+    checklist,review,repair,50%,solved,
+    checklist,repair,,,,44
+    better triage,repair,triage,100%,,
+    better triage,review,triage,100%,,
+    better triage,triage,,,,8
+
+The report is followed by [example/plans.txt](example/plans.txt), which has each plan's changed moves
+and costs, its traps and its forecast for a new ticket. It ends:
+
+    Saving per new ticket, by plan
+      checklist      14.50  146736/10117
+      better triage  10.69  2149/201
+
+    Best plan: checklist, saving 14.50 per new ticket
+
+Rows with the same `plan` are one plan, in any order, and each plan changes today's process on its own.
+- A **cost** row fills in only `cost`, the new cost of a visit to `stage`, which may be an ending.
+- A **cut** row takes a share, above 0% and at most 100%, of today's chance of the observed move from
+  `stage` to `next`. That goes to the stage `instead`, even by a new move. With `instead` blank, it's
+  shared among the stage's observed moves that the plan doesn't cut, in today's proportions.
+
+Plans are judged as removals are, below. A plan can make a trap, or open one. If it traps a stage that
+isn't trapped today, it has no saving, even if no new ticket could get there.
+
 ## The input
-Both files are CSV in UTF-8, with a header. Other columns are ignored.
+All the files are CSV in UTF-8, with a header. Other columns are ignored.
 
 - **Stages** has the columns `stage`, `kind` and `cost`. The kind is `work` or `ending`. The cost is
   for one visit, as in `0` or `12.50`. List the work stages **in the order that work should go**,
@@ -69,8 +101,9 @@ line or a file that can't be read, and 3 if the output couldn't be written.
 
 On four cores, ten million rows of two million tickets take 3 s and 600 MB. With every stage
 leading to every other, 100 stages take about a second, and 200 take 15 s. Memory grows with the
-square of the stages, including the endings: 2,000 endings take 170 MB, and 5,000 take 1 GB.
-Stages that are left out don't count toward that.
+square of the stages, including the endings: 5,000 endings take 200 MB. Stages that are left out
+don't count toward that. Each plan is solved afresh, so twenty add nothing that you'd notice to ten
+stages, and about 10 s to 100 that all lead to each other.
 
 ## How far to trust it
 The proofs are about runs that finish. If a check fails, the program stops before it prints anything.
@@ -88,6 +121,8 @@ The proofs are about runs that finish. If a check fails, the program stops befor
   traps stay separate. Every trap in the cut histories is a loop.
 - *Rework.* Every rework step outside a trap is found, and nothing else is called one. Of the savings
   that were worked out, the advised one is the largest, and it's above zero or makes the cost finite.
+- *Plans.* Given a plan as it was read, each move has exactly the chance that the rules above give it,
+  and a cut stage's moves still total one. Just the costs that it sets change, and the starts don't.
 
 **Checked on every run.** The matrix inverse isn't proved. Each answer from it has to meet the
 chain's balance equations exactly. The check is proved, and so is this, of answers that pass it:
@@ -101,18 +136,26 @@ chain's balance equations exactly. The check is proved, and so is this, of answe
   none is advised, without trapping more tickets or making a new trap.
 - If a removal makes no new trap and leaves a new ticket a finite cost, then following the advice
   leaves a finite cost that's no higher.
+- The first four points hold under a plan too, for its moves and costs. Its verdict is the exact
+  saving, or no way out exactly if a stage is newly trapped, or else that more tickets are trapped.
+- The best plan traps no new stage and no more tickets, and beats doing nothing. No other plan that
+  traps no more beats it, or beats doing nothing if none is named. A finite cost beats one that isn't,
+  and otherwise the lower spending outside traps wins.
 
 The advised removal is also solved again from scratch, and has to give the same saving and trap no
 more tickets. It's checked too that a new ticket can take each rework step, since a past one did.
 
 **Only tested**
 - Reading the files: the CSV, the stages and their costs, and handing on each row once.
-- That each proved part is given the one before's result, in `histories.read` and `report.write`.
+- Reading the plans: their shares and costs, grouping their rows, and refusing mistakes.
+- That each proved part is given the one before's result, in `main`, `histories.read` and
+  `report.write`.
 - The counts of tickets, in all and at each stage that's left out, and the list of unvisited stages.
 - Refusing histories in which no ticket has an onward route.
-- Which of its stages a trap is named after, which steps tie, rounding and printing.
+- Which of its stages a trap is named after, which steps or plans tie and which comes first,
+  rounding and printing.
 - That the program finishes, and no check fails, on valid input.
 
 The whole report is compared with an independent model's, to the byte. That's done for generated
 stages files of up to seven stages, with the tickets' rows mixed, and for every set of moves among
-three work stages and an ending.
+three work stages and an ending. Four generated plans at a time are compared too, on up to six stages.
