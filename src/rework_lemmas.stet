@@ -285,6 +285,9 @@ pub proof fn no_removal_costs_less_than_the_advice(trial: Trial, cost: Fraction)
         spent = today.spent_outside_traps
         fraction.a_difference_gives_the_order(listed.outside_traps, spent, cost)
         if advice is some(given) {
+          // If the cost isn't finite today, this removal makes it so, and the advised one must too.
+          prove listed.is_at_most(given.best.saving)
+          prove given.after.trap_chance.numerator.value() <= 0
           fraction.a_larger_difference_leaves_less(
             spent, listed.outside_traps, cost, given.best.saving.outside_traps,
             given.after.spent_outside_traps,
