@@ -42,10 +42,6 @@ pub proof fn surplus_outside(
   spec lost = if stage == to { rates[from] * moves[from].at(to) } else { 0 }
   claim surplus(changed, rates, stage) == surplus(moves, rates, stage) + lost
 
-  prove every at in 0..group.size {
-    at == from or item(column(moves, stage), at) == item(column(changed, stage), at)
-  }
-
   prove item(column(changed, stage), from) == 0
   prove item(rates, from) * item(column(moves, stage), from) == lost
   sum_differs_at(

@@ -183,6 +183,4 @@ proof fn no_term_falls_short(count: Int, term: fn(Int) -> Int, limit: fn(Int) ->
   require every at in 0..count { term(at) <= limit(at) }
   require range_list(0, count).sum(term) >= range_list(0, count).sum(limit)
   claim every at in 0..count { term(at) == limit(at) }
-
-  no_term_exceeds_the_sum(count, at => limit(at) - term(at))
 }

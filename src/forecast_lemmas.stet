@@ -168,7 +168,7 @@ pub proof fn the_answer_is_unique(solution: Solution, one: Flow, other: Flow) {
     surplus(moves, left, stage) == surplus(moves, right, stage)
   } by {
     surplus_is_the_starts(one, moves, stage)
-    surplus_is_the_starts(other, moves, stage)
+    surplus_is_the_starts(other, moves, stage)  // Both flows have the same starts.
     surplus_is_linear(moves, other.scale.value(), one.values(), 0, one.values(), stage)
     surplus_is_linear(moves, one.scale.value(), other.values(), 0, other.values(), stage)
   }

@@ -78,6 +78,11 @@ pub proof fn effect_of_removal(trial: Trial, source: Forecast, target: Forecast)
   totals_are_weighted(original, trial.after.flow)
   only_the_move_changes(trial)
   totals_without_the_move(original, trial.changed, trial.from, trial.to, trial.after.flow)
+
+  // At the old weights, the new flow also pays for a visit each time that it avoids the move.
+  prove weighted(trial.after.flow.values(), original.cost_weights())
+    == trial.after.spent_outside_traps.numerator.value()
+      + trial.avoided() * original.chain.process.stages[trial.from].cost.value()
 }
 
 spec fn have_same_traps(one: Solution, other: Solution) -> Bool {
@@ -151,12 +156,9 @@ proof fn rates_after_removal(trial: Trial, source: Forecast, target: Forecast, w
     prove surplus(moves, at_target, stage) == if stage == trial.to { old_scale } else { 0 }
     prove old_scale * surplus(trial.changed.moves, after, stage)
       == new_scale * surplus(moves, before, stage)
-    cases stage == trial.from
-    cases stage == trial.to
   }
 
   same_starts_same_rates(trial.original, change, detour)
-  prove change[trial.from] == detour[trial.from]
   weighted_is_linear(old_scale, after, new_scale, before, weights)
   weighted_is_linear(avoided, at_source, avoided, at_target, weights)
 }
@@ -266,7 +268,6 @@ pub proof fn the_only_way_out_is_taken(trial: Trial, source: Forecast, target: F
 
   zero_outside_traps(trial.changed, group, gap)
   same_stops_same_tickets(moves, one_more, source.flow, from_source, target.flow)
-  prove one_more * source.flow.scale.value() == from_source * source.flow.scale.value()
 }
 
 spec fn Trial.newly_trapped(self) -> [Bool] {

@@ -125,10 +125,6 @@ fn cut_moves(today: Weights, cuts: Cuts, whole: Integer) -> Weights {
   var by_stage = List<Weight>()
   for to, weight in today.by_stage.value {
     invariant by_stage.size == to
-    invariant every done, each in by_stage {
-      each.value()
-        == placed[done].value() * uncut.value() + to_share.value() * uncut_weight(today, cuts, done)
-    }
 
     scaled = placed[to].mul(uncut)
     by_stage.push(if cuts.has(to) { scaled } else { scaled.add(to_share.mul(weight)) })

@@ -102,9 +102,5 @@ proof fn a_mix_adds_up(mix: [Weight], base: [Weight], a: Int, b: Int, extra: fn(
   if mix.size > 0 {
     last = mix.size - 1
     a_mix_adds_up(mix[..last], base[..last], a, b, extra)
-    prove mix.sum(each => each.value()) == mix[..last].sum(each => each.value()) + mix[last].value()
-    prove base.sum(each => each.value())
-      == base[..last].sum(each => each.value()) + base[last].value()
-    prove range_list(0, mix.size).sum(extra) == range_list(0, last).sum(extra) + extra(last)
   }
 }

@@ -134,7 +134,7 @@ proof fn a_loop_has_one_first(chain: Chain, one: Int, first: Int, other: Int, ot
 
   // If the two share a loop, each one's first is on the other's loop, so neither is the earlier.
   routes_join(chain, first, one, other)
-  routes_join(chain, other, one, first)
-  routes_join(chain, others_first, other, one)
-  routes_join(chain, one, other, others_first)
+  routes_join(chain, other, one, first)         // the way back
+  routes_join(chain, others_first, other, one)  // the same for the other's first
+  routes_join(chain, one, other, others_first)  // and its way back
 }

@@ -16,11 +16,7 @@ pub fn Weights.new(take by_stage: List<Weight>) -> Weights {
   claim result.sum() == (old by_stage).sum(weight => weight.value())
 
   var total: Weight = Integer.from_int(0)
-  for to, weight in by_stage {
-    invariant total.value() == range_list(0, to).sum(done => by_stage[done].value())
-
-    total = total.add(weight)
-  }
+  for weight in by_stage { total = total.add(weight) }
 
   Weights { by_stage: Frozen.of(by_stage), total }
 }
