@@ -1,7 +1,9 @@
 # Notes
 
 ## Open questions about the spec
-None.
+- What should `--backlog` say of an unfinished ticket at a stage with no onward route? That stage has
+  no `From` section to go on from. For now the ticket is counted where it is and gets no forecast,
+  and `still to spend` is `not known`, with the other tickets' cost on the row below.
 
 ## Rules that must always hold
 1. From every stage in the report, the chances of all endings and traps total exactly one.
@@ -17,6 +19,9 @@ None.
    chances of all endings and traps. Its figures are exact.
 8. Under a plan, a new ticket's cost is finite exactly if it can't reach a trap.
 9. No plan beats the one named best, which traps no more tickets than today.
+10. The backlog section accounts for every unfinished ticket just once, and for no finished one. Its
+    figures are exact.
+11. Everything above the backlog section is the same with and without `--backlog`.
 
 ## Other rules
 - A visited work stage has no onward route if the observed moves from it lead to no ending and to no
@@ -69,3 +74,11 @@ None.
   a move or a cost of its plan. So is a cut with `instead` blank, if its plan cuts every move out of
   that stage. That's looked for once every row has been read, and the first such row is named.
 - The plans file is read last, so a mistake in the stages or the histories is reported first.
+- An unfinished ticket is now at the stage of its last row, even if that stage is left out. It's never
+  moved back to an earlier one. The backlog's endings, traps and tickets with no forecast total the
+  unfinished tickets exactly.
+- The backlog is about today's process, whatever plans are given. Only the visits after a ticket's
+  last row are still to be paid for, and those include its ending.
+- The backlog has a row for each trap, even at 0. Its cost is not finite if any of its tickets is in a
+  trap or can reach one, even if others have no forecast.
+- If the backlog's cost is not finite or not known, the part that can be priced follows, unless it's 0.
