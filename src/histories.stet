@@ -19,15 +19,17 @@ pub data Records {
   ticket_count: Size,  // including the tickets that start at a stage that's left out
   unvisited: List<Text>,
   no_onward_route: List<LeftOut>,
+  unfinished: List<Queue>,  // in the stages' order, including the stages that are left out
 }
 
 // A stage, and how many tickets visited it.
 pub data LeftOut { name: Text, tickets: Size }
 
+// A work stage, and how many tickets have their last row there.
+pub data Queue { name: Text, tickets: Size }
+
 // Returns how many tickets have reached an ending.
-pub fn Records.finished(self) -> Int {
-  @histories.count(history => @process.stages[history[history.size - 1]].kind is :ending)
-}
+pub fn Records.finished(self) -> Int { @ticket_count - @unfinished.sum(queue => queue.tickets) }
 
 // Reads a histories file, which has the columns ticket and stage, and a row for each visit.
 pub fn read(contents: [u8], listed: Process) -> Records {
@@ -72,6 +74,7 @@ fn Records.new(listed: Process, take histories: List<History>) -> Records {
   }
 
   ticket_count = histories.size
+  unfinished = find_queues(listed.stages, histories)  // A cut history may stop at an earlier stage.
   has_route = onward.find_routes(listed, histories)
 
   // A stage with no onward route is on no loop, so each visit to it is by another ticket.
@@ -105,7 +108,21 @@ fn Records.new(listed: Process, take histories: List<History>) -> Records {
 
   (process, kept) = without_unvisited(listed, cut)
   proof a_trap_is_a_loop(process, kept)
-  Records { process, histories: kept, ticket_count, unvisited, no_onward_route }
+  Records { process, histories: kept, ticket_count, unvisited, no_onward_route, unfinished }
+}
+
+fn find_queues(stages: [Stage], histories: [History]) -> List<Queue> {
+  var stops = List<Size>.filled(stages.size, 0)
+  for history in histories { stops[history[history.size - 1]] += 1 }
+
+  var queues = List<Queue>()
+  for position, stage in stages {
+    if stage.kind is :work and stops[position] > 0 {
+      queues.push(Queue { name: stage.name, tickets: stops[position] })
+    }
+  }
+
+  queues
 }
 
 data Row { ticket: Text, stage: Size }

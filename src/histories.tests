@@ -29,6 +29,18 @@ test "a stage with no onward route is cut off, and its tickets are still counted
   expect (records.ticket_count, records.finished()) == (3, 1)
 }
 
+test "each unfinished ticket is queued at its last row, in the stages' order" {
+  records = read_rows("a,triage\nb,legal\nc,triage\nd,legal\nb,triage\nc,solved\ne,abandoned\n")
+  expect records.unfinished
+    == [Queue { name: "legal", tickets: 1 }, Queue { name: "triage", tickets: 2 }]
+  expect read_rows("a,triage\na,solved\n").unfinished.is_empty()
+}
+
+test "a ticket whose history is cut short is still queued where it really is" {
+  records = read_rows("a,triage\na,legal\nb,legal\nc,triage\nc,solved\n")
+  expect records.unfinished == [Queue { name: "legal", tickets: 2 }]
+}
+
 test "some ticket has to have an onward route" {
   expect refusal(each("a,triage", "a,triage\na,legal\nb,legal"))
     == "0: no ticket has an onward route"
