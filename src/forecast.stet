@@ -200,6 +200,21 @@ spec fn Solution.spent_at(self, flow: Flow, stage: Int) -> Int {
   }
 }
 
+// Returns what all the flow's tickets together spend outside traps, after the visits that they
+// start with.
+pub fn Solution.cost_of_later_visits(self, flow: Flow) -> Fraction {
+  proved require flow.balances(@moves)
+
+  var spent = Integer.from_int(0)
+  for stage, listed in @chain.process.stages {
+    if @outcomes.is_trapped(stage) { continue }
+    later = flow.count_visits(@moves, stage).sub(flow.scale.mul_int(flow.starts[stage]))
+    spent = spent.add(later.mul(listed.cost))
+  }
+
+  Fraction(spent, flow.scale.mul(@chain.process.cost_scale))
+}
+
 // Nothing is proved about the inverse, so each answer that comes from it is checked.
 fn Solution.checked_flow(self, starts: [Size]) -> Flow {
   require starts.size == @chain.size()

@@ -55,6 +55,10 @@ pub fn Fraction.sub(self, other: Fraction) -> Fraction {
   @add(Fraction(other.numerator.neg(), other.denominator))
 }
 
+pub fn Fraction.times(self, count: Int) -> Fraction {
+  Fraction(@numerator.mul_int(count), @denominator)
+}
+
 // Writes the fraction in lowest terms, as in "3/4", or "2" if it's whole.
 pub fn Fraction.exact(self) -> Text {
   common = @numerator.magnitude.gcd(@denominator.magnitude).to_integer()
@@ -78,7 +82,7 @@ pub fn Fraction.rounded(self) -> Text {
 
 // Writes a chance as a percentage. Only a certainty is written as 100.00%.
 pub fn Fraction.percent(self) -> Text {
-  rounded = Fraction(@numerator.mul_int(100), @denominator).rounded()
+  rounded = @times(100).rounded()
   if rounded == "100.00" and @numerator != @denominator { ">99.99%" } else { "{rounded}%" }
 }
 

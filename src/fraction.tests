@@ -37,4 +37,5 @@ test "arithmetic agrees with small whole numbers" (a: i8, b: u8, c: i8, d: u8) {
   (left, right) = (Fraction.of(p, q), Fraction.of(r, s))
   expect left.add(right).exact() == Fraction.of(p * s + r * q, q * s).exact()
   expect left.sub(right).exact() == Fraction.of(p * s - r * q, q * s).exact()
+  expect left.times(r).exact() == Fraction.of(p * r, q).exact()
 }
