@@ -1,4 +1,4 @@
-// endup [--plans PLANS] STAGES [HISTORIES]
+// endup [--plans PLANS] [--backlog] STAGES [HISTORIES]
 //
 // Reads the files and prints the report. No other module uses a port.
 import cli
@@ -19,6 +19,7 @@ data Options {
   histories: cli.File?,
   // CSV of changes to price, with the columns plan, stage, next, cut, instead and cost
   plans: cli.File?,
+  backlog: Bool,  // end with what the unfinished tickets will come to
 }
 
 Options is cli.Cli {
@@ -54,7 +55,7 @@ fn make_report(options: Options) -> Text {
   records = read_records(options)
   today = Chain.observe(records.process, records.histories)
   plans = if options.plans is some(file) { read_plans(file, records, today) } else { List<Plan>() }
-  report.write(records, today, plans)
+  report.write(records, today, plans, with_backlog: options.backlog)
 }
 
 fn main() -> u8 {

@@ -3,10 +3,11 @@
 import printf
 import unicode
 import ./appraisal
+import ./backlog { Backlog }
 import ./chain { Chain }
 import ./forecast { Forecast, Solution }
 import ./fraction { Fraction }
-import ./histories { Records }
+import ./histories { Queue, Records }
 import ./outcomes { Outcomes }
 import ./plan { Plan }
 import ./rework
@@ -17,7 +18,7 @@ type Row = List<Text>
 const not_finite = "not finite"
 
 // `chain` is the one that `records` describe.
-pub fn write(records: Records, chain: Chain, plans: [Plan]) -> Text {
+pub fn write(records: Records, chain: Chain, plans: [Plan], with_backlog: Bool) -> Text {
   solution = forecast.solve(chain)
   var sections: List<Text> = [
     describe_tickets(records),
@@ -33,6 +34,10 @@ pub fn write(records: Records, chain: Chain, plans: [Plan]) -> Text {
   sections.push(section("For a new ticket", forecast_rows(solution, solution.for_new_ticket())))
   sections.extend(describe_rework(solution))
   if not plans.is_empty() { sections.extend(describe_plans(solution, plans)) }
+  if with_backlog {
+    sections.push(describe_backlog(solution, records.unfinished))
+  }
+
   sections.filter(text => not text.is_empty()).join("\n")
 }
 
@@ -188,6 +193,47 @@ fn change_rows(plan: Plan, today: Chain, changed: Chain) -> List<Row> {
     rows.push(amount_row("cost of {today.name(stage)}", cost))
   }
 
+  rows
+}
+
+fn describe_backlog(today: Solution, queues: [Queue]) -> Text {
+  if queues.is_empty() { return line("No tickets are unfinished.") }
+
+  expected = Backlog(today, queues)
+  now: List<Row> = queues.map(queue => ["now at {queue.name}", "{queue.tickets}"])
+  section("For the unfinished tickets", now + fate_rows(today, expected) + budget_rows(expected))
+}
+
+fn fate_rows(today: Solution, expected: Backlog) -> List<Row> {
+  var endings = List<Row>(), others = List<Row>()
+  for at, outcome in today.outcomes.all {
+    tickets = expected.tickets[at]
+    match outcome {
+      :ending(stage) => endings.push(amount_row("will end in {today.chain.name(stage)}", tickets))
+      :trap(first) =>
+        others.push(amount_row("will be trapped at {today.chain.name(first)}", tickets))
+    }
+  }
+
+  if expected.no_forecast > 0 {
+    others.push(["no forecast", "{expected.no_forecast}", "no onward route seen"])
+  }
+
+  endings + others
+}
+
+// The total is for all the tickets, so the part of it that can be priced never stands in for it.
+fn budget_rows(expected: Backlog) -> List<Row> {
+  amount = expected.to_spend_outside_traps
+  if expected.no_forecast == 0 and not expected.can_be_trapped {
+    return [amount_row("still to spend", amount)]
+  }
+
+  total = if expected.can_be_trapped { not_finite } else { "not known" }
+  var rows: List<Row> = [["still to spend", total]], part = "to spend"
+  if expected.no_forecast > 0 { part += " on the others" }
+  if expected.can_be_trapped { part += " outside traps" }
+  if amount.sign() > 0 { rows.push(amount_row(part, amount)) }
   rows
 }
 

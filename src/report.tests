@@ -4,10 +4,10 @@ import ./plan_file
 import ./process
 import ./samples { records_of }
 
-fn report_on(records: Records, plans_file: Str? = none) -> Text {
+fn report_on(records: Records, plans_file: Str? = none, with_backlog: Bool = false) -> Text {
   today = Chain.observe(records.process, records.histories)
   plans = if plans_file is some(text) { plan_file.read(text, records, today) } else { List<Plan>() }
-  write(records, today, plans)
+  write(records, today, plans, with_backlog)
 }
 
 // Returns the report, or the reason that there's none.
@@ -132,6 +132,81 @@ test "the stages' order decides which half of a detour is the step back" {
   expect report("cY cacY caZ").contains("Best step to remove: c -> a,")
   expect report("cY cecY").contains("Best step to remove: c -> e,")
   expect report("cY cecY ceZ").contains("Best step to remove: e -> c,")
+}
+
+// Returns what the backlog adds to the report, which is otherwise the same.
+fn backlog_section(words: Str) -> Text {
+  whole = report_on(records_of(words), with_backlog: true)
+  whole.strip_prefix("{report(words)}\n") else panic("the report above the backlog changed")
+}
+
+test "a backlog that can be trapped has no finite cost" {
+  expect backlog_section("abY acdc a") == """
+    For the unfinished tickets
+      now at a                         1
+      now at c                         1
+      will end in Y                 0.50  1/2
+      will end in Z                 0.00  0
+      will be trapped at c          1.50  3/2
+      still to spend          not finite
+      to spend outside traps        1.00  1
+
+    """
+  expect backlog_section("abY acdc").ends_with("  still to spend        not finite\n")
+}
+
+test "a ticket with no onward route is counted where it is, and leaves the cost unknown" {
+  expect backlog_section("acZ ab b c a") == """
+    For the unfinished tickets
+      now at a                        1
+      now at b                        2
+      now at c                        1
+      will end in Y                0.00  0
+      will end in Z                2.00  2
+      no forecast                     2  no onward route seen
+      still to spend          not known
+      to spend on the others      23.00  23
+
+    """
+}
+
+test "a backlog with no forecast at all isn't said to cost nothing" {
+  expect backlog_section("aZ abc") == """
+    For the unfinished tickets
+      now at c                1
+      will end in Y        0.00  0
+      will end in Z        0.00  0
+      no forecast             1  no onward route seen
+      still to spend  not known
+
+    """
+}
+
+test "a trap makes the backlog's cost not finite, whatever else isn't known" {
+  // The loop at c is a trap, since its only exit is left out. No ticket is in it now.
+  expect backlog_section("aZ accd a").ends_with("""
+      will be trapped at c                        0.50  1/2
+      no forecast                                    1  no onward route seen
+      still to spend                        not finite
+      to spend on the others outside traps        5.00  5
+
+    """)
+}
+
+test "a trap that no unfinished ticket can reach doesn't make the cost infinite" {
+  expect backlog_section("aZ ccd a").ends_with("""
+      will be trapped at c         0.00  0
+      no forecast                     1  no onward route seen
+      still to spend          not known
+      to spend on the others      10.00  10
+
+    """)
+}
+
+test "a queue's name can't control the terminal" {
+  var records = records_of("aY b")
+  records.unfinished[0].name = "\u{1b}[2J"
+  expect report_on(records, with_backlog: true).contains("now at \u{fffd}[2J")
 }
 
 // Returns what the model prints for the sample stages.
