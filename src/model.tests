@@ -415,3 +415,56 @@ pub fn report(stages: [Stage], visits: [Visit], changes: [Change] = []) -> Text 
   sections.push(model.forecast("For a new ticket", model.starts))
   (sections + model.rework() + model.plans(changes)).filter(text => text != "").join("\n")
 }
+
+// Adds up what's ahead of the tickets that are `at` these stages, one at a time. Each makes a move,
+// and then has all of the next stage's forecast to come.
+fn Model.ahead(self, at: [Int], figure: fn([Int]) -> Ratio) -> Ratio {
+  var total = Ratio(0, 1)
+  for stage in at { total = total.plus(figure(@counts[stage])) }
+  total
+}
+
+// Returns the section that --backlog adds.
+pub fn backlog(stages: [Stage], visits: [Visit]) -> Text {
+  last_stages = Map.of(visits, visit => (visit.ticket, visit.stage)).values()
+  open = last_stages.filter(stage => not stages[stage].is_ending)
+  if open.is_empty() { return "No tickets are unfinished.\n" }
+
+  whole = Model(stages, visits)
+  model = whole.cut_off(visits)
+  going_on = open.filter(stage => not whole.has_no_onward_route(stage))
+  var rows = List<(Text, Text, Text)>()
+  for stage in model.all().filter(at => open.has(at)) {
+    rows.push(("now at {model.name(stage)}", "{open.count(at => at == stage)}", ""))
+  }
+
+  var accounted_for = Ratio(open.size - going_on.size, 1)
+  for stage in model.all().filter(at => model.is_ending(at)) + model.traps() {
+    tickets = model.ahead(going_on, next => {
+      model.expected(next, other => if model.reached(stage).has(other) { 1 } else { 0 })
+    })
+
+    verb = if model.is_ending(stage) { "will end in" } else { "will be trapped at" }
+    rows.push(("{verb} {model.name(stage)}", tickets.rounded(), tickets.exact()))
+    accounted_for = accounted_for.plus(tickets)
+  }
+
+  expect accounted_for == Ratio(open.size, 1)
+  is_known = going_on.size == open.size
+  if not is_known {
+    rows.push(("no forecast", "{open.size - going_on.size}", "no onward route seen"))
+  }
+
+  is_finite = not going_on.any(stage => model.reached(stage).any(at => model.is_trapped(at)))
+  (label, total) = match (is_known, is_finite) {
+    (true, true) => ("still to spend", "")
+    (true, false) => ("to spend outside traps", "not finite")
+    (false, true) => ("to spend on the others", "not known")
+    (false, false) => ("to spend on the others outside traps", "not finite")
+  }
+
+  cost = model.ahead(going_on, next => model.spent(next))
+  if total != "" { rows.push(("still to spend", total, "")) }
+  if total == "" or cost.top > 0 { rows.push((label, cost.rounded(), cost.exact())) }
+  table_text("For the unfinished tickets", rows)
+}

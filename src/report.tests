@@ -322,7 +322,8 @@ fn plan_row(change: model.Change) -> Text {
   "{change.plan},s{change.stage},{cells}\n"
 }
 
-// Writes the files, and compares what the program makes of them with the model's report.
+// Writes the files, and compares what the program makes of them with the model's report, with
+// and without the backlog.
 fn expect_model_report(listed: [Listed], visits: [model.Visit], changes: [model.Change] = []) {
   var stages_file = "stage,kind,cost\n"
   for at, Listed { is_ending, cost } in listed {
@@ -333,11 +334,15 @@ fn expect_model_report(listed: [Listed], visits: [model.Visit], changes: [model.
   contents = "ticket,stage\n{rows}"
   plans = plans_header + changes.map(change => plan_row(change)).join("")
   plans_file: Str? = if changes.is_empty() { none } else { plans }
-  text = report_on(histories.read(contents, process.read(stages_file)), plans_file) catch problem {
-    problem.message
+  expected = model.report(model_stages(listed), visits, changes)
+  records = histories.read(contents, process.read(stages_file)) catch problem {
+    expect problem.message == expected
+    return
   }
 
-  expect text == model.report(model_stages(listed), visits, changes)
+  expect report_on(records, plans_file) == expected
+  expect report_on(records, plans_file, with_backlog: true)
+    == "{expected}\n{model.backlog(model_stages(listed), visits)}"
 }
 
 // Three tickets are open at a time, so their rows are mixed. Each stage has only a few moves, so
