@@ -27,3 +27,11 @@ awk '
   i && /expected cost/ && $NF == i * (101 - i) { right++ }
   END { if (right != 300) { print "only " right + 0 " of 300 figures are right"; exit 1 } }
 ' report
+
+# 10,000 tickets are now at each work stage, but half that at the first and last. By symmetry, half of
+# them win. They have 1,716,000,000 visits between them, and each has paid for one.
+"$PROGRAM" --backlog stages.csv tickets.csv > with_backlog
+head -n "$(wc -l < report)" with_backlog | diff report -
+test "$(awk '/^  now at / { open += $NF } END { print open }' with_backlog)" -eq 990000
+test "$(grep -c '^  will end in .* 495000$' with_backlog)" -eq 2
+tail -n 1 with_backlog | grep -q '^  still to spend .* 1715010000$'

@@ -34,3 +34,14 @@ diff expected forecast
 write_report 100 10000
 test "$(sed -n 2p report | grep -o ' s[0-9]* (100 tickets)' | wc -l)" -eq 10000
 diff expected forecast
+
+# The backlog finds a ticket at each of the new stages, and forecasts only the one at review.
+awk 'BEGIN {
+  print "ticket,stage\ndone,repair\ndone,review\ndone,solved\nopen,review"
+  for (i = 1; i <= 10000; i++) print i ",review\n" i ",s" i
+}' | timeout 30 "$PROGRAM" --backlog stages.csv > report
+
+test "$(grep -c '^  now at .* 1$' report)" -eq 10001
+grep -q '^  will end in solved .* 1$' report
+grep -q '^  no forecast  *10000 ' report
+tail -n 1 report | grep -q '^  still to spend  *not known$'
