@@ -50,6 +50,11 @@ spec fn Flow.arrivals(self, moves: [Weights], stage: Int) -> Int {
   @starting(stage) + range_list(0, moves.size).sum(from => @along(moves, from, stage))
 }
 
+// The visits that a move brings, which leaves out those that tickets start with.
+pub spec fn Flow.later_visits(self, moves: [Weights], stage: Int) -> Int {
+  range_list(0, moves.size).sum(from => @along(moves, from, stage))
+}
+
 // Each stage is visited exactly as often as tickets start there or move there.
 pub spec fn Flow.balances(self, moves: [Weights]) -> Bool {
   @fits(moves) and @scale.value() > 0 and every stage in 0..moves.size {

@@ -108,6 +108,13 @@ pub proof fn no_term_exceeds_the_sum(count: Int, term: fn(Int) -> Int) {
   claim every at in 0..count { term(at) <= range_list(0, count).sum(term) }
 }
 
+pub proof fn later_visits_are_never_negative(flow: Flow, moves: [Weights], stage: Int) {
+  require flow.balances(moves), 0 <= stage < moves.size
+  claim flow.later_visits(moves, stage) >= 0
+
+  no_term_exceeds_the_sum(moves.size, from => flow.along(moves, from, stage))
+}
+
 // A stage is visited if tickets start there, or if a visited stage has a move to it.
 pub proof fn visits_spread(flow: Flow, moves: [Weights], from: Int, to: Int) {
   require flow.balances(moves), 0 <= from < moves.size, 0 <= to < moves.size

@@ -5,10 +5,10 @@ import big { Integer }
 import ./chain { Chain }
 import ./flow {
   Flow, all_tickets_stop, difference, fewer_leave, is_closed, is_cut_off, is_without,
-  no_term_exceeds_the_sum, none_stop_outside, positive_rates_circulate, same_stops_same_tickets,
-  settled, settled_stages_balance, stays_outside, surplus, surplus_is_linear, surplus_is_the_starts,
-  surplus_outside, surplus_with_the_move, visits_spread, weighted, weighted_adds_up,
-  weighted_is_linear,
+  later_visits_are_never_negative, no_term_exceeds_the_sum, none_stop_outside,
+  positive_rates_circulate, same_stops_same_tickets, settled, settled_stages_balance, stays_outside,
+  surplus, surplus_is_linear, surplus_is_the_starts, surplus_outside, surplus_with_the_move,
+  visits_spread, weighted, weighted_adds_up, weighted_is_linear,
 }
 import ./fraction { Fraction }
 import ./matrix
@@ -200,13 +200,38 @@ spec fn Solution.spent_at(self, flow: Flow, stage: Int) -> Int {
   }
 }
 
+spec fn Solution.spent_later_at(self, flow: Flow, stage: Int) -> Int {
+  if @chain.process.stages.get(stage) is some(listed) and not @outcomes.has_trap_at(stage) {
+    flow.later_visits(@moves, stage) * listed.cost.value()
+  } else {
+    0
+  }
+}
+
+pub spec fn Solution.prices_later_visits(self, flow: Flow, cost: Fraction) -> Bool {
+  cost.is_ratio(
+    range_list(0, @chain.size()).sum(stage => @spent_later_at(flow, stage)),
+    flow.scale.value() * @chain.process.cost_scale.value(),
+  )
+}
+
 // Returns what all the flow's tickets together spend outside traps, after the visits that they
 // start with.
 pub fn Solution.cost_of_later_visits(self, flow: Flow) -> Fraction {
   proved require flow.balances(@moves)
+  claim @prices_later_visits(flow, result)
+
+  // Taking off the visits that are paid for never leaves a refund.
+  claim if @chain.process.stages.all(stage => stage.cost.value() >= 0) {
+    result.numerator.value() >= 0
+  }
 
   var spent = Integer.from_int(0)
   for stage, listed in @chain.process.stages {
+    invariant spent.value() == range_list(0, stage).sum(done => @spent_later_at(flow, done))
+    invariant if @chain.process.stages.all(each => each.cost.value() >= 0) { spent.value() >= 0 }
+
+    proof later_visits_are_never_negative(flow, @moves, stage)
     if @outcomes.is_trapped(stage) { continue }
     later = flow.count_visits(@moves, stage).sub(flow.scale.mul_int(flow.starts[stage]))
     spent = spent.add(later.mul(listed.cost))

@@ -73,6 +73,12 @@ fn Records.new(listed: Process, take histories: List<History>) -> Records {
     }
   }
 
+  // The queues are those of the whole histories. They hold each unfinished ticket, and no other.
+  claim are_the_queues(result.unfinished, listed.stages, old histories, listed.stages.size)
+  claim result.ticket_count == (old histories).size
+  claim result.unfinished.sum(queue => queue.tickets)
+    == count_unfinished(listed.stages, old histories, listed.stages.size)
+
   ticket_count = histories.size
   unfinished = find_queues(listed.stages, histories)  // A cut history may stop at an earlier stage.
   has_route = onward.find_routes(listed, histories)
@@ -111,12 +117,52 @@ fn Records.new(listed: Process, take histories: List<History>) -> Records {
   Records { process, histories: kept, ticket_count, unvisited, no_onward_route, unfinished }
 }
 
+spec fn count_stopped(histories: [History], stage: Int) -> Int {
+  histories.count(history => history[history.size - 1] == stage)
+}
+
+// Counts the tickets whose last row is at a work stage, among the first `count` stages.
+spec fn count_unfinished(stages: [Stage], histories: [History], count: Int) -> Int {
+  histories.count(history => {
+    last = history[history.size - 1]
+    last < count and stages.get(last) is some(stage) and stage.kind is :work
+  })
+}
+
+// Of the first `count` stages, just the work stages where tickets stopped have a queue, in order.
+spec fn are_the_queues(queues: [Queue], stages: [Stage], histories: [History], count: Int) -> Bool {
+  decreases max(count, 0)
+
+  stage = stages.get(count - 1) else return queues.is_empty()
+  tickets = count_stopped(histories, count - 1)
+  if stage.kind is :ending or tickets == 0 {
+    return are_the_queues(queues, stages, histories, count - 1)
+  }
+
+  queues.last() is some(queue)
+    and queue.name == stage.name
+    and queue.tickets == tickets
+    and are_the_queues(queues[..queues.size - 1], stages, histories, count - 1)
+}
+
 fn find_queues(stages: [Stage], histories: [History]) -> List<Queue> {
+  claim are_the_queues(result, stages, histories, stages.size)
+  claim result.sum(queue => queue.tickets) == count_unfinished(stages, histories, stages.size)
+
   var stops = List<Size>.filled(stages.size, 0)
-  for history in histories { stops[history[history.size - 1]] += 1 }
+  for done, history in histories {
+    invariant stops.size == stages.size
+      and every stage, count in stops { count == count_stopped(histories[..done], stage) }
+
+    stops[history[history.size - 1]] += 1
+  }
 
   var queues = List<Queue>()
   for position, stage in stages {
+    invariant are_the_queues(queues, stages, histories, position)
+    invariant queues.sum(queue => queue.tickets) == count_unfinished(stages, histories, position)
+
+    proof one_more_stage(stages, histories, position)
     if stage.kind is :work and stops[position] > 0 {
       queues.push(Queue { name: stage.name, tickets: stops[position] })
     }
