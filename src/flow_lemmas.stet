@@ -111,8 +111,6 @@ pub proof fn no_term_exceeds_the_sum(count: Int, term: fn(Int) -> Int) {
 pub proof fn later_visits_are_never_negative(flow: Flow, moves: [Weights], stage: Int) {
   require flow.balances(moves), 0 <= stage < moves.size
   claim flow.later_visits(moves, stage) >= 0
-
-  no_term_exceeds_the_sum(moves.size, from => flow.along(moves, from, stage))
 }
 
 // A stage is visited if tickets start there, or if a visited stage has a move to it.

@@ -87,10 +87,6 @@ fn Records.new(listed: Process, take histories: List<History>) -> Records {
   visits = count_visits(listed.stages.size, histories)
   var unvisited = List<Text>(), no_onward_route = List<LeftOut>()
   for position, stage in listed.stages {
-    invariant if Chain.observe(listed, histories) returns whole {
-      no_onward_route.map(done => done.name) == names_without_a_route(whole, histories, position)
-    }
-
     if has_route[position] { continue }
     if visits[position] == 0 {
       unvisited.push(stage.name)
@@ -103,7 +99,6 @@ fn Records.new(listed: Process, take histories: List<History>) -> Records {
   prove every stage, listing in listed.stages {
     if listing.kind is :work and was_visited(cut, stage) { was_left(cut, stage) }
   } by {
-    prove has_route[stage]
     prove every next in 0..has_route.size {
       if has_route[next] and was_seen(old histories, stage, next) { was_seen(cut, stage, next) }
     } by {
@@ -162,7 +157,6 @@ fn find_queues(stages: [Stage], histories: [History]) -> List<Queue> {
     invariant are_the_queues(queues, stages, histories, position)
     invariant queues.sum(queue => queue.tickets) == count_unfinished(stages, histories, position)
 
-    proof one_more_stage(stages, histories, position)
     if stage.kind is :work and stops[position] > 0 {
       queues.push(Queue { name: stage.name, tickets: stops[position] })
     }

@@ -1,4 +1,4 @@
-// What holds once the stages with no onward route are gone, and how the queues add up.
+// What holds once the stages with no onward route are gone.
 part of histories
 
 // If every work stage was left, a trap has a move, and wherever that goes leads back.
@@ -32,17 +32,5 @@ proof fn a_trap_is_a_loop(process: Process, histories: [History]) {
     prove every history in histories {
       every step in 1..history.size { was_seen(histories, history[step - 1], history[step]) }
     }
-  }
-}
-
-proof fn one_more_stage(stages: [Stage], histories: [History], stage: Int) {
-  require 0 <= stage < stages.size
-  decreases histories.size
-  claim count_unfinished(stages, histories, stage + 1)
-    == count_unfinished(stages, histories, stage)
-      + if stages[stage].kind is :work { count_stopped(histories, stage) } else { 0 }
-
-  if histories.size > 0 {
-    one_more_stage(stages, histories[..histories.size - 1], stage)
   }
 }

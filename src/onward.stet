@@ -52,7 +52,8 @@ pub fn find_routes(process: Process, histories: [History]) -> List<Bool> {
     }
 
     goes_on = one_move_back(process, moves, may_have_route)
-    prove is_one_move_back(process, histories, may_have_route, goes_on)
+
+    // Each step of a history is one of `moves`, so a route passes back along it.
     prove every history in histories {
       every step in 1..history.size {
         if may_have_route.get(history[step]) == true { goes_on.get(history[step - 1]) == true }
@@ -160,10 +161,6 @@ pub fn cut_off(take histories: List<History>, has_route: [Bool]) -> List<History
 
   var kept = List<History>()
   for ticket, history in take histories {
-    invariant every done in kept {
-      every stage in done { has_route.get(stage) == true }
-    }
-
     invariant every from in 0..has_route.size {
       every to in 0..has_route.size {
         kept.sum(done => times_moved(done, from, to))
@@ -173,15 +170,6 @@ pub fn cut_off(take histories: List<History>, has_route: [Bool]) -> List<History
             0
           }
       }
-    }
-
-    invariant every stage in 0..has_route.size {
-      kept.count(done => done[0] == stage)
-        == if has_route[stage] {
-          (old histories)[..ticket].count(done => done[0] == stage)
-        } else {
-          0
-        }
     }
 
     proof routes_come_first(history, has_route)

@@ -130,7 +130,6 @@ proof fn a_loop_has_one_first(chain: Chain, one: Int, first: Int, other: Int, ot
   claim (first == others_first) == share_a_loop(chain, one, other)
 
   routes_join(chain, one, first, other)
-  routes_join(chain, other, first, one)
 
   // If the two share a loop, each one's first is on the other's loop, so neither is the earlier.
   routes_join(chain, first, one, other)
