@@ -3,7 +3,7 @@
 Works out where work items end up. From past ticket histories and a cost for each visit to a stage,
 it prints, as exact fractions, the chance of each ending, the expected visits and the expected cost
 from every stage. It then names the rework step whose removal would save most, and it can
-price [plans of your own](#pricing-plans).
+price [plans of your own](#pricing-plans) and [today's backlog](#todays-backlog).
 
     stet build
     tmp/main example/stages.csv example/tickets.csv
@@ -61,6 +61,31 @@ Rows with the same `plan` are one plan, in any order, and each plan changes toda
 
 Plans are judged as removals are, below. A plan can make a trap, or open one. If it traps a stage that
 isn't trapped today, it has no saving, even if no new ticket could get there.
+
+## Today's backlog
+    tmp/main --backlog example/stages.csv example/tickets.csv
+
+This adds [one section](example/backlog.txt) at the very end, after any plans. It's always about
+today's process.
+
+    For the unfinished tickets
+      now at review              1
+      will end in solved      0.78  52/67
+      will end in abandoned   0.22  15/67
+      still to spend         43.51  2915/67
+
+Each unfinished ticket is at the stage of its last row, and goes on as that stage's `From` section
+says. The visit that it's on has been paid for, so `still to spend` counts only later ones, including
+the ending. If there are no such tickets, the section is the line `No tickets are unfinished.`
+
+Two things add rows. The endings and these rows total the unfinished tickets exactly.
+- Each **trap** has a `will be trapped at` row. If any of the tickets is in one or can reach one,
+  `still to spend` is `not finite`, and `to spend outside traps` follows.
+- A ticket at a stage with **no onward route** has its `now at` row, but nothing is known of what comes
+  next. It's counted under `no forecast`, and not toward any ending. `still to spend` is then
+  `not known`, unless it's not finite, and `to spend on the others` follows.
+
+A `to spend` row is left out if it would be 0.
 
 ## The input
 All the files are CSV in UTF-8, with a header. Other columns are ignored.
@@ -123,6 +148,8 @@ The proofs are about runs that finish. If a check fails, the program stops befor
   that were worked out, the advised one is the largest, and it's above zero or makes the cost finite.
 - *Plans.* Given a plan as it was read, each move has exactly the chance that the rules above give it,
   and a cut stage's moves still total one. Just the costs that it sets change, and the starts don't.
+- *Unfinished tickets.* Each ticket whose last row is at a work stage is counted once, at that stage,
+  even if it's left out. No other ticket is, and the stages keep their order.
 
 **Checked on every run.** The matrix inverse isn't proved. Each answer from it has to meet the
 chain's balance equations exactly. The check is proved, and so is this, of answers that pass it:
@@ -141,6 +168,10 @@ chain's balance equations exactly. The check is proved, and so is this, of answe
 - The best plan traps no new stage and no more tickets, and beats doing nothing. No other plan that
   traps no more beats it, or beats doing nothing if none is named. A finite cost beats one that isn't,
   and otherwise the lower spending outside traps wins.
+- The backlog's endings, traps and tickets with no forecast total the unfinished tickets exactly. Just
+  those at a stage whose name isn't among the solved ones have no forecast. The figures are exact for
+  the others, starting where they are, and only the visits that a later move brings are charged.
+- The backlog is taken to have no finite cost exactly if one of its tickets is in a trap or can reach one.
 
 The advised removal is also solved again from scratch, and has to give the same saving and trap no
 more tickets. It's checked too that a new ticket can take each rework step, since a past one did.
@@ -150,7 +181,10 @@ more tickets. It's checked too that a new ticket can take each rework step, sinc
 - Reading the plans: their shares and costs, grouping their rows, and refusing mistakes.
 - That each proved part is given the one before's result, in `main`, `histories.read` and
   `report.write`.
-- The counts of tickets, in all and at each stage that's left out, and the list of unvisited stages.
+- The `Tickets:` line, how many tickets visited each stage that's left out, and the list of unvisited
+  stages.
+- That `--backlog` changes nothing above its section, and when its cost is shown as `not known` or
+  `not finite`.
 - Refusing histories in which no ticket has an onward route.
 - Which of its stages a trap is named after, which steps or plans tie and which comes first,
   rounding and printing.
@@ -159,3 +193,4 @@ more tickets. It's checked too that a new ticket can take each rework step, sinc
 The whole report is compared with an independent model's, to the byte. That's done for generated
 stages files of up to seven stages, with the tickets' rows mixed, and for every set of moves among
 three work stages and an ending. Four generated plans at a time are compared too, on up to six stages.
+Those stages files, sets of moves and plans are each compared with and without the backlog.

@@ -5,6 +5,7 @@ const stages: [u8] = embed "../example/stages.csv"
 const tickets: [u8] = embed "../example/tickets.csv"
 const plans: [u8] = embed "../example/plans.csv"
 const plans_report: Str = embed "../example/plans.txt"
+const backlog_report: Str = embed "../example/backlog.txt"
 const example_report: Str = embed "../example/report.txt"
 
 fn with_tool(scene: fn()) {
@@ -71,6 +72,13 @@ test "the example's plans follow today's report" with scenarios {
     expected = CommandResult { stdout: "{example_report}\n{plans_report}" }
     expect run_command("--plans plans.csv stages.csv tickets.csv") == expected
     expect run_command("stages.csv --plans plans.csv", input: tickets) == expected
+  })
+}
+
+test "the example's backlog follows today's report" with scenarios {
+  with_tool(() => {
+    expect run_command("--backlog stages.csv tickets.csv")
+      == CommandResult { stdout: "{example_report}\n{backlog_report}" }
   })
 }
 
