@@ -132,62 +132,53 @@ stages, and about 10 s to 100 that all lead to each other.
 
 ## How far to trust it
 The proofs are about runs that finish. If a check fails, the program stops before it prints anything.
+Each rule below is proved of one step of the work. Passing each step's result on to the next, and
+printing it, are only tested.
 
 **Proved**
 - *Counting.* A ticket's history is its own rows in their order, however they're mixed with others.
-  Cutting the histories loses just the moves into stages with no onward route, and the starts at them.
-  Just the work stages that then have no visit are left out, which changes no visit's stage or cost,
-  and keeps the others in order. Each move that remains is counted once, and no other is counted.
-- *Onward routes.* A stage is taken to have one exactly if the observed moves from it lead to an
-  ending or a loop. The list for the report has just the visited stages with none, in their order.
+  Each move and each start is counted once, except moves into a stage with no onward route and starts
+  at one. None is made up.
+- *Stages left out.* A stage has an onward route exactly if the observed moves from it lead to an
+  ending or a loop. Just the visited stages with none are listed as having none. Only they and the
+  unvisited work stages are left out, and the rest keep their costs and their order.
 - *Endings.* Only a stage that's listed as an ending is counted as one, wherever a history stops.
-- *Traps.* A work stage is counted as trapped exactly if everywhere that it leads to leads back to
-  it. A trap holds just the stages that can be reached from it, so it has no way out, and separate
-  traps stay separate. Every trap in the cut histories is a loop.
-- *Rework.* Every rework step outside a trap is found, and nothing else is called one. Of the savings
-  that were worked out, the advised one is the largest, and it's above zero or makes the cost finite.
-- *Plans.* Given a plan as it was read, each move has exactly the chance that the rules above give it,
-  and a cut stage's moves still total one. Just the costs that it sets change, and the starts don't.
+- *Traps.* A work stage is in a trap exactly if everywhere that it leads to leads back to it, not
+  counting the stages that are left out. Separate traps stay separate, and each of today's is a loop.
+- *Rework.* Every rework step outside a trap is found, and nothing else is called one.
+- *Plans.* Under a plan, each move has exactly the chance that the rules above give it, and a cut
+  stage's moves still total one. Just the costs that it sets change, and new tickets start as today.
 - *Unfinished tickets.* Each ticket whose last row is at a work stage is counted once, at that stage,
   even if it's left out. No other ticket is, and the stages keep their order.
 
-**Checked on every run.** The matrix inverse isn't proved. Each answer from it has to meet the
-chain's balance equations exactly. The check is proved, and so is this, of answers that pass it:
-- The equations have no other answer, and the chances, visits and costs are exactly those of this one.
-- A forecast from a stage starts there, and one for a new ticket starts where past tickets did.
-- The chances of all endings and traps total exactly one.
-- A ticket gets a finite cost exactly if observed moves can't take it into a trap.
-- For each rework step, the verdict is what you'd get by removing just that move and solving again:
-  the same saving and whether the cost becomes finite, more tickets trapped, or no way out.
-- So no rework step can be removed at a greater saving than the advised one, or at any saving if
-  none is advised, without trapping more tickets or making a new trap.
-- If a removal makes no new trap and leaves a new ticket a finite cost, then following the advice
-  leaves a finite cost that's no higher.
-- The first four points hold under a plan too, for its moves and costs. Its verdict is the exact
-  saving, or no way out exactly if a stage is newly trapped, or else that more tickets are trapped.
-- The best plan traps no new stage and no more tickets, and beats doing nothing. No other plan that
-  traps no more beats it, or beats doing nothing if none is named. A finite cost beats one that isn't,
-  and otherwise the lower spending outside traps wins.
-- The backlog's endings, traps and tickets with no forecast total the unfinished tickets exactly. Just
-  those at a stage whose name isn't among the solved ones have no forecast. The figures are exact for
-  the others, starting where they are, and only the visits that a later move brings are charged.
-- The backlog is taken to have no finite cost exactly if one of its tickets is in a trap or can reach one.
+**Checked on every run.** Solving the equations isn't proved, so each answer is put back into them,
+and has to fit exactly. The check is proved, and so is this, of answers that pass it:
+- *Forecasts.* The chances, visits and costs are exact, from each stage and for a new ticket, today or
+  under a plan. The chances of all endings and traps total exactly one. A cost is finite exactly if
+  the ticket can't reach a trap.
+- *Savings.* A rework step or a plan that would trap more tickets, or any stage that isn't trapped
+  today, is ruled out, for the right reason. Every other one has the exact saving that you'd get by
+  making just that change and solving again.
+- *Advice.* Of the rework steps that aren't ruled out, none beats the advised one, which beats doing
+  nothing. If none is advised, none beats doing nothing. The same holds for plans and the best plan.
+  Here a finite cost for a new ticket beats one that isn't, and otherwise the lower spending outside
+  traps wins. Removing a move that isn't rework is never considered, and could save more.
+- *The backlog.* Its endings, traps and tickets with no forecast total the unfinished tickets exactly.
+  The figures are exact for the tickets that have a forecast, starting where they are, and only later
+  visits are charged. They have no finite cost exactly if one of them is in a trap or can reach one.
 
 The advised removal is also solved again from scratch, and has to give the same saving and trap no
 more tickets. It's checked too that a new ticket can take each rework step, since a past one did.
 
 **Only tested**
-- Reading the files: the CSV, the stages and their costs, and handing on each row once.
-- Reading the plans: their shares and costs, grouping their rows, and refusing mistakes.
-- That each proved part is given the one before's result, in `main`, `histories.read` and
-  `report.write`.
+- Reading the files: the CSV, the stages, costs and shares, grouping a plan's rows, and refusing
+  mistakes or histories in which no ticket has an onward route.
 - The `Tickets:` line, how many tickets visited each stage that's left out, and the list of unvisited
   stages.
-- That `--backlog` changes nothing above its section, and when its cost is shown as `not known` or
-  `not finite`.
-- Refusing histories in which no ticket has an onward route.
-- Which of its stages a trap is named after, which steps or plans tie and which comes first,
-  rounding and printing.
+- That the backlog's tickets with no forecast are just those at stages with no onward route, when its
+  cost is shown as `not known` or `not finite`, and that `--backlog` changes nothing above its section.
+- Which of its stages a trap is named after, and which steps or plans tie and which comes first.
+- Rounding, and putting fractions in lowest terms.
 - That the program finishes, and no check fails, on valid input.
 
 The whole report is compared with an independent model's, to the byte. That's done for generated
