@@ -49,3 +49,53 @@ endings `solved` and `abandoned`, at 0. A history is written as its stages.
    bug, since 1,000 work stages is five times the most that README.md gives a time for.
 9. **A second `--plans` replaces the first, with no warning.** The first file isn't even opened, so
    `Best plan` is only the best of the second.
+
+## 2027-01-07, at 4e12aa3
+**No bug found.** This review looked where the one above didn't.
+
+### What was tried
+- 300 processes of 13 to 40 work stages, with thousands of tickets on a move, costs and shares of up
+  to 26 decimal places, a plan and the backlog. All 299,485 forecast, saving and plan figures matched a
+  separate solve modulo a large prime, and each was in lowest terms and rightly rounded.
+- 40,000 histories files with up to three random edits, against a reader written from NOTES.md. Each
+  gave the report of its plain form, or was refused at the right row.
+- 40,000 random plans files, two thirds of them wrong. Just those were refused, each at the right line.
+- Wide exports: 4.5 GB with long notes (20 s and 8.7 GB), 200,000 columns, 9 MB cells, long ids that
+  differ only at the end, and five million empty rows. Also 200,000 stages that are left out (0.2 s).
+- Misused options, closed streams, slow, named and non-blocking pipes, a file name that isn't UTF-8,
+  one core, and right-to-left or look-alike stage names. Nothing panicked.
+
+### For the owner to decide
+None of these breaks a written rule, but each could hurt a user. The stages are `repair` 30, `review`
+10 and `legal` 50, and then the endings `solved` and `abandoned`, at 0.
+
+1. **README.md's advice on reopened tickets can give a wildly wrong forecast.** It says to make `solved`
+   a work stage and add an ending, `closed`, but not that the histories then need `closed` rows. Do just
+   that, with 98 of `repair review solved`, one `repair review solved repair review solved` and one
+   `repair abandoned`. A new ticket is abandoned with 100% and costs 4030.00, the advice is to remove
+   `repair -> review`, and the backlog has 398970.00 to spend. With the `closed` rows, it's 1%, 40.30,
+   `solved -> repair` and no backlog. No line warns of it, though 99 tickets are counted as unfinished.
+   Should README.md say to add the rows, and the report warn when no ticket reached `closed`?
+2. **An export of a date range makes new tickets look cheap.** Four of `repair review solved` cost
+   40.00. If the range begins midway through two of them, leaving `review solved` and `solved`, a new
+   ticket costs 22.50, since those count as starts. The report never shows where tickets start. Should
+   it, or should README.md ask for whole histories?
+3. **A plan can win by trapping tickets sooner.** With `repair solved` and `repair review legal legal`,
+   the row `dump,repair,review,100%,legal,` sends the same half of the tickets straight into the trap.
+   It's the best plan, saving 5.00 outside traps, ahead of `cheap,repair,,,,26`, which really saves 4.00.
+4. **Opening a trap wins at any price, even if one open ticket made the trap.** With 99 of
+   `repair review solved` and one `repair legal legal`, the rows `leak,legal,legal,1%,solved,` and
+   `leak,repair,,,,300` add 320.00 to a ticket, and beat `cheap,repair,,,,5`, which saves 25.00. The table
+   shows both figures, but the `Best plan` line says only that `leak` makes the cost finite.
+5. **Open tickets that are listed newest first aren't refused,** as finished ones are. With
+   `repair review solved`, the open `repair review` has 0 still to spend. Reversed, it has 50.00, and
+   the advice is to remove `review -> repair`, which no ticket did. A time column would settle this too.
+6. **Two stray quotes in an ignored column lose the rows between them.** Give
+   `repair review repair review solved` a `note` column, with a ditto mark, `"`, on its second and third
+   rows. That's valid CSV for one long note, so the third row is lost with no warning. The cost is 50.00
+   and not 80.00, and the advice is to remove `review -> review`.
+7. **Plans can take much longer than README.md says.** It gives about 10 s for twenty plans on 100
+   stages that all lead to each other. That holds for one cut each (6 s). If each cuts one move from
+   nearly every stage, they take 17 s, or 65 s with a spreadsheet's shares, such as `33.3333333333333%`.
+   Twenty plans that each set one cost take ten work stages and 5,000 endings from 3 s to 14 s. With no
+   plans, 100 work stages and 5,000 endings take 30 s.
