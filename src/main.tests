@@ -1146,3 +1146,138 @@ test "a mistake in the histories is still refused with --backlog" with scenarios
     }
   })
 }
+
+const reopening_desk = """
+  stage,kind,cost
+  repair,work,30
+  review,work,10
+  solved,work,0
+  closed,ending,0
+  abandoned,ending,0
+  """
+
+// Of 100 tickets, one is reopened and one is abandoned. `closing` ends the 99 that get solved.
+fn with_one_reopened(closing: Str) -> List<Text> {
+  var routes = List<Text>.filled(98, "repair review solved {closing}")
+  routes.push("repair review solved repair review solved {closing}")
+  routes.push("repair abandoned")
+  routes
+}
+
+test "an ending that no history has a row for is named" with scenarios {
+  stdout = """
+    Tickets: 100 (1 finished, 99 unfinished)
+    Never reached, so forecast at 0%: closed
+
+    Observed moves
+      repair -> review      99.01%  100 of 101
+      repair -> abandoned    0.99%  1 of 101
+      review -> solved     100.00%  100 of 100
+      solved -> repair     100.00%  1 of 1
+
+    From repair
+      ends in closed       0.00%  0
+      ends in abandoned  100.00%  1
+      visits to repair    101.00  101
+      visits to review    100.00  100
+      visits to solved    100.00  100
+      expected cost      4030.00  4030
+
+    From review
+      ends in closed       0.00%  0
+      ends in abandoned  100.00%  1
+      visits to repair    101.00  101
+      visits to review    101.00  101
+      visits to solved    101.00  101
+      expected cost      4040.00  4040
+
+    From solved
+      ends in closed       0.00%  0
+      ends in abandoned  100.00%  1
+      visits to repair    101.00  101
+      visits to review    100.00  100
+      visits to solved    101.00  101
+      expected cost      4030.00  4030
+
+    For a new ticket
+      ends in closed       0.00%  0
+      ends in abandoned  100.00%  1
+      visits to repair    101.00  101
+      visits to review    100.00  100
+      visits to solved    100.00  100
+      expected cost      4030.00  4030
+
+    Saving per new ticket, if one rework step is removed
+      repair -> review  4000.00  4000
+      review -> solved     none  tickets would have no way out
+      solved -> repair     none  tickets would have no way out
+
+    Best step to remove: repair -> review, saving 4000.00 per new ticket
+
+    For a new ticket, without repair -> review
+      ends in closed       0.00%  0
+      ends in abandoned  100.00%  1
+      expected cost        30.00  30
+
+    """
+  routes = with_one_reopened(closing: "")
+  expect_result(reopening_desk, routes.map(route => route[..]), CommandResult { stdout })
+}
+
+test "reopened tickets are forecast rightly once those that are done are closed" with scenarios {
+  stdout = """
+    Tickets: 100 (100 finished, 0 unfinished)
+
+    Observed moves
+      repair -> review      99.01%  100 of 101
+      repair -> abandoned    0.99%  1 of 101
+      review -> solved     100.00%  100 of 100
+      solved -> repair       1.00%  1 of 100
+      solved -> closed      99.00%  99 of 100
+
+    From repair
+      ends in closed     99.00%  99/100
+      ends in abandoned   1.00%  1/100
+      visits to repair     1.01  101/100
+      visits to review     1.00  1
+      visits to solved     1.00  1
+      expected cost       40.30  403/10
+
+    From review
+      ends in closed     99.99%  9999/10000
+      ends in abandoned   0.01%  1/10000
+      visits to repair     0.01  101/10000
+      visits to review     1.01  101/100
+      visits to solved     1.01  101/100
+      expected cost       10.40  10403/1000
+
+    From solved
+      ends in closed     99.99%  9999/10000
+      ends in abandoned   0.01%  1/10000
+      visits to repair     0.01  101/10000
+      visits to review     0.01  1/100
+      visits to solved     1.01  101/100
+      expected cost        0.40  403/1000
+
+    For a new ticket
+      ends in closed     99.00%  99/100
+      ends in abandoned   1.00%  1/100
+      visits to repair     1.01  101/100
+      visits to review     1.00  1
+      visits to solved     1.00  1
+      expected cost       40.30  403/10
+
+    Saving per new ticket, if one rework step is removed
+      solved -> repair  0.40  403/1010
+
+    Best step to remove: solved -> repair, saving 0.40 per new ticket
+
+    For a new ticket, without solved -> repair
+      ends in closed     99.01%  100/101
+      ends in abandoned   0.99%  1/101
+      expected cost       39.90  4030/101
+
+    """
+  routes = with_one_reopened(closing: "closed")
+  expect_result(reopening_desk, routes.map(route => route[..]), CommandResult { stdout })
+}
