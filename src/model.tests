@@ -385,6 +385,11 @@ fn Model.opening(self, visits: [Visit]) -> Text {
     text += "No onward route seen, so left out: {left_out.join(", ")}\n"
   }
 
+  unreached = @all().filter(stage => @is_ending(stage) and not @is_visited(stage))
+  if not unreached.is_empty() {
+    text += "Never reached, so forecast at 0%: {@names(unreached)}\n"
+  }
+
   text
 }
 

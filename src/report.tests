@@ -248,8 +248,8 @@ type Close = unfinished | solved | abandoned
 type Route = List<Work> where 1 <= it.size <= 6
 type Tickets = List<(Route, Close)> where 1 <= it.size <= 10
 
-test "the whole report matches the model" (tickets: Tickets) {
-  words = tickets
+fn words_of(tickets: Tickets) -> Text {
+  tickets
     .map(((route, close)) => {
       ending = match close {
         :unfinished => ""
@@ -260,7 +260,37 @@ test "the whole report matches the model" (tickets: Tickets) {
       route.map(stage => stage.name).join("") + ending
     })
     .join(" ")
+}
+
+test "the whole report matches the model" (tickets: Tickets) {
+  words = words_of(tickets)
   expect report(words) == model_report(words)
+}
+
+// Returns the items on the line that begins with `label`, or none of them if there's no such line.
+fn listed_after(text: Str, label: Str) -> List<Text> {
+  rest = text.cut_text("\n{label}: ").1 else return []
+  rest.cut('\n').0.split_text(", ").map(item => "{item}")
+}
+
+// Returns the last word of each ending's row under `heading`, which in a forecast is its exact
+// chance.
+fn endings_under(text: Str, heading: Str) -> Map<Text, Text> {
+  var endings = Map<Text, Text>()
+  rest = text.cut_text("\n{heading}\n").1 else return endings
+  for row in rest.cut_text("\n\n").0.lines() {
+    words = row.words().list()
+    if words is ["ends", "in", name, ..] { endings[name] = words[words.size - 1] }
+  }
+
+  endings
+}
+
+test "just the endings that are forecast at 0% are said to be never reached" (tickets: Tickets) {
+  text = report(words_of(tickets))
+  chances = endings_under(text, "For a new ticket")
+  expect listed_after(text, "Never reached, so forecast at 0%")
+    == chances.keys().filter(ending => chances.get(ending) == "0")
 }
 
 test "loops beside traps match the model" {
