@@ -22,6 +22,7 @@
 10. The backlog section accounts for every unfinished ticket just once, and for no finished one. Its
     figures are exact.
 11. Everything above the backlog section is the same with and without `--backlog`.
+12. The `Never reached` line names just the endings that no ticket reached.
 
 ## Other rules
 - A visited work stage has no onward route if the observed moves from it lead to no ending and to no
@@ -54,7 +55,7 @@
 - A histories file with no tickets is refused. A stages file with no ending isn't, so long as
   some ticket can reach a loop: all ends in traps.
 - Two rows in a row for the same ticket and work stage are two visits, and so a rework step.
-- A work stage that no ticket visited is named and left out. An ending that none reached has chance 0.
+- A work stage that no ticket visited is named and left out. An ending that none reached is kept.
 - A trap is named after its first stage in the stages file. Moves inside it aren't rework steps.
 - A stage that can't be reached gets no line of visits.
 - If removals tie, the first in the stages' order is advised, and the others are named.

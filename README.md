@@ -99,6 +99,8 @@ All the files are CSV in UTF-8, with a header. Other columns are ignored.
 - **Histories** has the columns `ticket` and `stage`, with a row for each visit. Each ticket's rows
   are **oldest first**, and different tickets' rows may be mixed. A ticket can't go on after an
   ending, so if solved tickets get reopened, make `solved` a work stage and add an ending, `closed`.
+  **Each ticket that's done then needs a `closed` row.** Without one it counts as unfinished, and
+  `solved` seems to lead only to reopening.
 
 It exits with 1 for a mistake in a file or if no ticket has an onward route, 2 for a wrong command
 line or a file that can't be read, and 3 if the output couldn't be written.
@@ -114,6 +116,9 @@ line or a file that can't be read, and 3 if the output couldn't be written.
 - The histories **can't tell a ticket that's waiting from one that's stuck for good**. A large count
   on that line means that the forecast leaves many tickets out. If work really stops at a stage, list
   it as an ending.
+- An ending that's in no history is **never reached**, and has no chance today. One line at the top
+  names all such endings, in the stages' order: `Never reached, so forecast at 0%: closed`. If tickets
+  do end there, their last rows are missing, and the other figures are wrong too.
 - A **trap** is a loop with no way out, or whose only exits go to stages that were left out. It has a
   chance like an ending. The expected cost is `not finite` from any stage that can reach one, and
   what's spent before a trap or an ending is shown on its own line.

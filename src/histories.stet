@@ -19,6 +19,7 @@ pub data Records {
   ticket_count: Size,  // including the tickets that start at a stage that's left out
   unvisited: List<Text>,
   no_onward_route: List<LeftOut>,
+  unreached: List<Text>,    // the endings that are in no history
   unfinished: List<Queue>,  // in the stages' order, including the stages that are left out
 }
 
@@ -85,8 +86,9 @@ fn Records.new(listed: Process, take histories: List<History>) -> Records {
 
   // A stage with no onward route is on no loop, so each visit to it is by another ticket.
   visits = count_visits(listed.stages.size, histories)
-  var unvisited = List<Text>(), no_onward_route = List<LeftOut>()
+  var unvisited = List<Text>(), no_onward_route = List<LeftOut>(), unreached = List<Text>()
   for position, stage in listed.stages {
+    if stage.kind is :ending and visits[position] == 0 { unreached.push(stage.name) }
     if has_route[position] { continue }
     if visits[position] == 0 {
       unvisited.push(stage.name)
@@ -109,7 +111,15 @@ fn Records.new(listed: Process, take histories: List<History>) -> Records {
 
   (process, kept) = without_unvisited(listed, cut)
   proof a_trap_is_a_loop(process, kept)
-  Records { process, histories: kept, ticket_count, unvisited, no_onward_route, unfinished }
+  Records {
+    process,
+    histories: kept,
+    ticket_count,
+    unvisited,
+    no_onward_route,
+    unreached,
+    unfinished,
+  }
 }
 
 spec fn count_stopped(histories: [History], stage: Int) -> Int {

@@ -17,6 +17,7 @@ test "a work stage that nobody visited is set aside, and an ending is kept" {
   records = read_rows("a,triage\na,solved\n")
   expect records.process.stages.map(stage => stage.name) == ["triage", "solved", "abandoned"]
   expect records.unvisited == ["legal"]
+  expect records.unreached == ["abandoned"]
   expect records.histories == [[0, 1]]
 }
 

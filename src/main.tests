@@ -285,6 +285,7 @@ test "a move from a stage to itself is a loop, and may be a trap" with scenarios
   stdout = """
     Tickets: 3 (1 finished, 2 unfinished)
     No onward route seen, so left out: legal (1 ticket)
+    Never reached, so forecast at 0%: abandoned
 
     Observed moves
       triage -> repair   50.00%  1 of 2
@@ -341,6 +342,7 @@ test "a loop whose only exit is left out is a trap" with scenarios {
   stdout = """
     Tickets: 2 (1 finished, 1 unfinished)
     No onward route seen, so left out: legal (1 ticket)
+    Never reached, so forecast at 0%: abandoned
 
     Observed moves
       triage -> repair   50.00%  1 of 2
@@ -954,6 +956,7 @@ test "the backlog pays for its endings, and lists one that no ticket reaches" wi
   stdout = """
     Tickets: 7 (4 finished, 3 unfinished)
     Never visited, so left out: legal
+    Never reached, so forecast at 0%: spam
 
     Observed moves
       triage -> repair    80.00%  4 of 5

@@ -57,6 +57,10 @@ fn describe_tickets(records: Records) -> Text {
     text += line("No onward route seen, so left out: {stages.join(", ")}")
   }
 
+  if not records.unreached.is_empty() {
+    text += line("Never reached, so forecast at 0%: {records.unreached.join(", ")}")
+  }
+
   text
 }
 

@@ -20,6 +20,7 @@ test "unfinished tickets are counted, and traps are named" {
     Tickets: 3 (1 finished, 2 unfinished)
     Never visited, so left out: e
     No onward route seen, so left out: d (1 ticket)
+    Never reached, so forecast at 0%: Z
 
     Observed moves
       a -> b   50.00%  1 of 2
@@ -35,13 +36,14 @@ test "unfinished tickets are counted, and traps are named" {
 
 test "stages with no onward route are named in order, each with its tickets" {
   expect report("aY adc {"d ".repeat(1200)}")
-    .contains("\nNo onward route seen, so left out: c (1 ticket), d (1201 tickets)\n\n")
+    .contains("\nNo onward route seen, so left out: c (1 ticket), d (1201 tickets)\nNever reached")
 }
 
 test "a stage's name can't control the terminal" {
   var records = records_of("aba c")
   records.process.stages[0].name = "\u{1b}[2J"
   records.no_onward_route[0].name = "\u{1b}[2J"
+  records.unreached[0] = "\u{1b}[2J"
   expect not report_on(records).contains("\u{1b}")
 }
 
