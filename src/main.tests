@@ -1284,3 +1284,109 @@ test "reopened tickets are forecast rightly once those that are done are closed"
   routes = with_one_reopened(closing: "closed")
   expect_result(reopening_desk, routes.map(route => route[..]), CommandResult { stdout })
 }
+
+test "histories that are missing their beginnings show as other starts" with scenarios {
+  routes = ["repair review solved", "repair review solved", "review solved", "solved"]
+  stdout = """
+    Tickets: 4 (4 finished, 0 unfinished)
+    Never reached, so forecast at 0%: abandoned
+    New tickets start where these did: repair (2 tickets), review (1 ticket), solved (1 ticket)
+
+    Observed moves
+      repair -> review  100.00%  2 of 2
+      review -> solved  100.00%  3 of 3
+
+    From repair
+      ends in solved     100.00%  1
+      ends in abandoned    0.00%  0
+      visits to repair      1.00  1
+      visits to review      1.00  1
+      expected cost        40.00  40
+
+    From review
+      ends in solved     100.00%  1
+      ends in abandoned    0.00%  0
+      visits to review      1.00  1
+      expected cost        10.00  10
+
+    For a new ticket
+      ends in solved     100.00%  1
+      ends in abandoned    0.00%  0
+      visits to repair      0.50  1/2
+      visits to review      0.75  3/4
+      expected cost        22.50  45/2
+
+    There are no rework steps.
+
+    """
+  expect_result(busy_desk, routes, CommandResult { stdout })
+}
+
+test "the opening lines keep their order, and leave out a start that isn't used" with scenarios {
+  listed = """
+    stage,kind,cost
+    duplicate,ending,1
+    repair,work,30
+    review,work,10
+    legal,work,50
+    counsel,work,80
+    solved,ending,0
+    abandoned,ending,0
+    """
+  routes = [
+    "review solved",
+    "legal",
+    "repair review solved",
+    "repair legal",
+    "repair review repair review solved",
+  ]
+  stdout = """
+    Tickets: 5 (3 finished, 2 unfinished)
+    Never visited, so left out: counsel
+    No onward route seen, so left out: legal (2 tickets)
+    Never reached, so forecast at 0%: duplicate, abandoned
+    New tickets start where these did: repair (3 tickets), review (1 ticket)
+
+    Observed moves
+      repair -> review  100.00%  3 of 3
+      review -> repair   25.00%  1 of 4
+      review -> solved   75.00%  3 of 4
+
+    From repair
+      ends in duplicate    0.00%  0
+      ends in solved     100.00%  1
+      ends in abandoned    0.00%  0
+      visits to repair      1.33  4/3
+      visits to review      1.33  4/3
+      expected cost        53.33  160/3
+
+    From review
+      ends in duplicate    0.00%  0
+      ends in solved     100.00%  1
+      ends in abandoned    0.00%  0
+      visits to repair      0.33  1/3
+      visits to review      1.33  4/3
+      expected cost        23.33  70/3
+
+    For a new ticket
+      ends in duplicate    0.00%  0
+      ends in solved     100.00%  1
+      ends in abandoned    0.00%  0
+      visits to repair      1.08  13/12
+      visits to review      1.33  4/3
+      expected cost        45.83  275/6
+
+    Saving per new ticket, if one rework step is removed
+      review -> repair  13.33  40/3
+
+    Best step to remove: review -> repair, saving 13.33 per new ticket
+
+    For a new ticket, without review -> repair
+      ends in duplicate    0.00%  0
+      ends in solved     100.00%  1
+      ends in abandoned    0.00%  0
+      expected cost        32.50  65/2
+
+    """
+  expect_result(listed, routes, CommandResult { stdout })
+}
