@@ -368,6 +368,10 @@ fn Model.new(stages: [Stage], visits: [Visit]) -> Model {
   model
 }
 
+fn Model.with_tickets(self, stage: Int, tickets: Int) -> Text {
+  "{@name(stage)} ({tickets} ticket{if tickets > 1 { "s" } else { "" }})"
+}
+
 fn Model.opening(self, visits: [Visit]) -> Text {
   tickets = @starts.sum()
   finished = visits.count(visit => @is_ending(visit.stage))
@@ -378,7 +382,7 @@ fn Model.opening(self, visits: [Visit]) -> Text {
   var left_out = List<Text>()
   for stage in @all().filter(at => @has_no_onward_route(at)) {
     visitors = Set.of(visits.filter(visit => visit.stage == stage).map(visit => visit.ticket)).size
-    left_out.push("{@name(stage)} ({visitors} ticket{if visitors > 1 { "s" } else { "" }})")
+    left_out.push(@with_tickets(stage, visitors))
   }
 
   if not left_out.is_empty() {
@@ -388,6 +392,13 @@ fn Model.opening(self, visits: [Visit]) -> Text {
   unreached = @all().filter(stage => @is_ending(stage) and not @is_visited(stage))
   if not unreached.is_empty() {
     text += "Never reached, so forecast at 0%: {@names(unreached)}\n"
+  }
+
+  starts = @all()
+    .filter(stage => @starts[stage] > 0 and not @has_no_onward_route(stage))
+    .map(stage => @with_tickets(stage, @starts[stage]))
+  if starts.size > 1 {
+    text += "New tickets start where these did: {starts.join(", ")}\n"
   }
 
   text
