@@ -23,6 +23,8 @@
     figures are exact.
 11. Everything above the backlog section is the same with and without `--backlog`.
 12. The `Never reached` line names just the endings that no ticket reached.
+13. The `New tickets start` line names just the starts that the forecast uses, with their true counts.
+    It's there whenever they're at more than one stage.
 
 ## Other rules
 - A visited work stage has no onward route if the observed moves from it lead to no ending and to no

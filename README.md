@@ -101,6 +101,8 @@ All the files are CSV in UTF-8, with a header. Other columns are ignored.
   ending, so if solved tickets get reopened, make `solved` a work stage and add an ending, `closed`.
   **Each ticket that's done then needs a `closed` row.** Without one it counts as unfinished, and
   `solved` seems to lead only to reopening.
+- Give **whole histories**. One that's missing its beginning, as in an export of a date range, is
+  taken as a new ticket, which can make new tickets look too cheap.
 
 It exits with 1 for a mistake in a file or if no ticket has an onward route, 2 for a wrong command
 line or a file that can't be read, and 3 if the output couldn't be written.
@@ -108,6 +110,9 @@ line or a file that can't be read, and 3 if the output couldn't be written.
 ## The report
 - A ticket's next move is taken to depend only on the stage that it's at. A *new ticket* starts where
   past tickets did, in the same proportions. Visits and costs include the first visit and the ending.
+- If those tickets **start at more than one stage**, the last opening line gives them, in the stages'
+  order: `New tickets start where these did: repair (2 tickets), review (1 ticket)`. Tickets that
+  start at a stage that's left out don't count.
 - An **unfinished history** adds the moves that it made, and nothing for where it stops.
 - A visited work stage has **no onward route** if the observed moves from it lead to no ending and to
   no loop. It's left out, with the moves into it and the starts at it, and is named at the top:

@@ -957,6 +957,7 @@ test "the backlog pays for its endings, and lists one that no ticket reaches" wi
     Tickets: 7 (4 finished, 3 unfinished)
     Never visited, so left out: legal
     Never reached, so forecast at 0%: spam
+    New tickets start where these did: triage (5 tickets), repair (1 ticket), solved (1 ticket)
 
     Observed moves
       triage -> repair    80.00%  4 of 5

@@ -21,7 +21,7 @@ const not_finite = "not finite"
 pub fn write(records: Records, chain: Chain, plans: [Plan], with_backlog: Bool) -> Text {
   solution = forecast.solve(chain)
   var sections: List<Text> = [
-    describe_tickets(records),
+    describe_tickets(records) + describe_starts(chain),
     describe_moves(chain),
     describe_traps(chain, solution.outcomes),
   ]
@@ -50,10 +50,7 @@ fn describe_tickets(records: Records) -> Text {
   }
 
   if not records.no_onward_route.is_empty() {
-    stages = records.no_onward_route.map(stage => {
-      "{stage.name} ({stage.tickets} {if stage.tickets == 1 { "ticket" } else { "tickets" }})"
-    })
-
+    stages = records.no_onward_route.map(stage => with_tickets(stage.name, stage.tickets))
     text += line("No onward route seen, so left out: {stages.join(", ")}")
   }
 
@@ -62,6 +59,25 @@ fn describe_tickets(records: Records) -> Text {
   }
 
   text
+}
+
+// A history that's missing its beginning can't be told from a new ticket, except by where it
+// starts.
+fn describe_starts(chain: Chain) -> Text {
+  var starts = List<Text>()
+  for stage, tickets in chain.starts {
+    if tickets > 0 { starts.push(with_tickets(chain.name(stage), tickets)) }
+  }
+
+  if starts.size > 1 {
+    line("New tickets start where these did: {starts.join(", ")}")
+  } else {
+    ""
+  }
+}
+
+fn with_tickets(name: Str, tickets: Size) -> Text {
+  "{name} ({tickets} {if tickets == 1 { "ticket" } else { "tickets" }})"
 }
 
 fn describe_moves(chain: Chain) -> Text {

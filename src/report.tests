@@ -40,7 +40,7 @@ test "stages with no onward route are named in order, each with its tickets" {
 }
 
 test "a stage's name can't control the terminal" {
-  var records = records_of("aba c")
+  var records = records_of("aba b c")
   records.process.stages[0].name = "\u{1b}[2J"
   records.no_onward_route[0].name = "\u{1b}[2J"
   records.unreached[0] = "\u{1b}[2J"

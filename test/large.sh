@@ -20,6 +20,7 @@ awk 'BEGIN {
 "$PROGRAM" stages.csv tickets.csv > report
 
 head -n 1 report | grep -qxF 'Tickets: 1000000 (10000 finished, 990000 unfinished)'
+test "$(sed -n 2p report | grep -o ' s[0-9]* (10000 tickets)' | wc -l)" -eq 100
 awk '
   /^[^ ]/ { i = ($1 == "From") ? substr($2, 2) + 0 : 0 }
   i && /ends in s101 / && $NF == i "/101" { right++ }
