@@ -1391,3 +1391,159 @@ test "the opening lines keep their order, and leave out a start that isn't used"
     """
   expect_result(listed, routes, CommandResult { stdout })
 }
+
+test "a best plan that gives up on tickets says so" with scenarios {
+  routes = ["repair review repair review solved", "repair review abandoned"]
+  plans_file = """
+    plan,stage,next,cut,instead,cost
+    quit,repair,review,100%,abandoned,
+    """
+  added = """
+    Plan quit
+      repair -> review       0.00%  0
+      repair -> abandoned  100.00%  1
+
+    For a new ticket, with plan quit
+      ends in solved       0.00%  0
+      ends in abandoned  100.00%  1
+      visits to repair      1.00  1
+      expected cost        30.00  30
+
+    Saving per new ticket, by plan
+      quit  30.00  30
+
+    Best plan: quit, saving 30.00 per new ticket
+
+    Plan quit changes where new tickets end
+      ends in solved       0.00%  was 50.00%
+      ends in abandoned  100.00%  was 50.00%
+
+    """
+  expect_plans(busy_desk, routes, plans_file, added)
+}
+
+test "a best plan that changes no ending has no section, even if its tie does" with scenarios {
+  listed = """
+    stage,kind,cost
+    repair,work,30
+    review,work,10
+    legal,work,50
+    solved,ending,0
+    abandoned,ending,0
+    """
+  routes = ["repair review solved", "repair abandoned", "legal"]
+  plans_file = """
+    plan,stage,next,cut,instead,cost
+    cheap,repair,,,,25
+    quit,repair,review,100%,abandoned,
+    """
+  added = """
+    Plan cheap
+      cost of repair  25.00  25
+
+    For a new ticket, with plan cheap
+      ends in solved     50.00%  1/2
+      ends in abandoned  50.00%  1/2
+      visits to repair     1.00  1
+      visits to review     0.50  1/2
+      expected cost       30.00  30
+
+    Plan quit
+      repair -> review       0.00%  0
+      repair -> abandoned  100.00%  1
+
+    For a new ticket, with plan quit
+      ends in solved       0.00%  0
+      ends in abandoned  100.00%  1
+      visits to repair      1.00  1
+      expected cost        30.00  30
+
+    Saving per new ticket, by plan
+      cheap  5.00  5
+      quit   5.00  5
+
+    Best plan: cheap, saving 5.00 per new ticket
+    Tied with: quit
+
+    """
+  expect_plans(listed, routes, plans_file, added)
+}
+
+test "the endings that the best plan changes come after its ties, and before the backlog"
+    with scenarios {
+  routes = [
+    "repair review solved",
+    "repair review solved",
+    "repair abandoned",
+    "repair duplicate",
+    "repair review",
+  ]
+  plans_file = """
+    plan,stage,next,cut,instead,cost
+    trim,review,,,,9
+    drop,repair,review,50%,abandoned,
+    cheap,repair,,,,27
+    """
+  added = """
+    Plan trim
+      cost of review  9.00  9
+
+    For a new ticket, with plan trim
+      ends in solved     60.00%  3/5
+      ends in abandoned  20.00%  1/5
+      ends in duplicate  20.00%  1/5
+      visits to repair     1.00  1
+      visits to review     0.60  3/5
+      expected cost       35.40  177/5
+
+    Plan drop
+      repair -> review     30.00%  3/10
+      repair -> abandoned  50.00%  1/2
+      repair -> duplicate  20.00%  1/5
+
+    For a new ticket, with plan drop
+      ends in solved     30.00%  3/10
+      ends in abandoned  50.00%  1/2
+      ends in duplicate  20.00%  1/5
+      visits to repair     1.00  1
+      visits to review     0.30  3/10
+      expected cost       33.00  33
+
+    Plan cheap
+      cost of repair  27.00  27
+
+    For a new ticket, with plan cheap
+      ends in solved     60.00%  3/5
+      ends in abandoned  20.00%  1/5
+      ends in duplicate  20.00%  1/5
+      visits to repair     1.00  1
+      visits to review     0.60  3/5
+      expected cost       33.00  33
+
+    Saving per new ticket, by plan
+      trim   0.60  3/5
+      drop   3.00  3
+      cheap  3.00  3
+
+    Best plan: drop, saving 3.00 per new ticket
+    Tied with: cheap
+
+    Plan drop changes where new tickets end
+      ends in solved     30.00%  was 60.00%
+      ends in abandoned  50.00%  was 20.00%
+
+    For the unfinished tickets
+      now at review             1
+      will end in solved     1.00  1
+      will end in abandoned  0.00  0
+      will end in duplicate  0.00  0
+      still to spend         0.00  0
+
+    """
+  with_desk("{busy_desk}\nduplicate,ending,0", routes, () => {
+    scenarios.write_file("plans.csv", plans_file)
+    today = run_command("stages.csv tickets.csv").stdout
+    expect run_command("--backlog --plans plans.csv stages.csv tickets.csv")
+      == CommandResult { stdout: "{today}\n{added}" }
+  })
+}

@@ -245,6 +245,18 @@ test "a plan's name can't control the terminal" {
   expect text.count("p\u{fffd}\u{fffd}\u{fffd}q") == 8
 }
 
+test "an ending's chance is shown to change, however slightly" {
+  rows = "p,a,b,0.{"0".repeat(30)}1%,Y,"
+  expect report_on(records_of("abZ aY"), plans_header + rows).ends_with("""
+    Best plan: p, saving <0.01 per new ticket
+
+    Plan p changes where new tickets end
+      ends in Y  50.00%  was 50.00%
+      ends in Z  50.00%  was 50.00%
+
+    """)
+}
+
 type Work = a | b | c | d | e
 type Close = unfinished | solved | abandoned
 type Route = List<Work> where 1 <= it.size <= 6
