@@ -125,6 +125,11 @@ fn Model.trap_chance(self, starts: [Int]) -> Ratio {
   @expected(starts, stage => if @is_trapped(stage) { 1 } else { 0 })
 }
 
+// The chance of coming to an ending, or to the trap that a stage is in.
+fn Model.chance(self, starts: [Int], stage: Int) -> Ratio {
+  @expected(starts, other => if @reached(stage).has(other) { 1 } else { 0 })
+}
+
 fn Model.spent(self, starts: [Int]) -> Ratio {
   thousandths = @expected(starts, stage => if @is_trapped(stage) {
     0
@@ -150,7 +155,7 @@ fn table_text(heading: Str, rows: [(Text, Text, Text)]) -> Text {
 fn Model.forecast(self, heading: Str, starts: [Int], with_visits: Bool = true) -> Text {
   var rows = List<(Text, Text, Text)>()
   for stage in @all().filter(at => @is_ending(at)) + @traps() {
-    chance = @expected(starts, other => if @reached(stage).has(other) { 1 } else { 0 })
+    chance = @chance(starts, stage)
     verb = if @is_ending(stage) { "ends in" } else { "trapped at" }
     rows.push(("{verb} {@name(stage)}", chance.percent(), chance.exact()))
   }
@@ -332,8 +337,21 @@ fn Model.plans(self, changes: [Change]) -> List<Text> {
   }
 
   sections.push(table_text("Saving per new ticket{@scope()}, by plan", rows))
-  (_, words) = @choose(candidates) else return sections + ["No plan gives a saving.\n"]
-  sections + ["Best plan: {words}"]
+  (best, words) = @choose(candidates) else return sections + ["No plan gives a saving.\n"]
+  sections + ["Best plan: {words}", @changed_endings(best)]
+}
+
+fn Model.changed_endings(self, plan: Candidate) -> Text {
+  var rows = List<(Text, Text, Text)>()
+  for stage in @all().filter(at => @is_ending(at)) {
+    was = @chance(@starts, stage)
+    now = plan.changed.chance(@starts, stage)
+    if now != was {
+      rows.push(("ends in {@name(stage)}", now.percent(), "was {was.percent()}"))
+    }
+  }
+
+  table_text("Plan {plan.name} changes where new tickets end", rows)
 }
 
 fn Model.observed_moves(self) -> Text {
@@ -456,10 +474,7 @@ pub fn backlog(stages: [Stage], visits: [Visit]) -> Text {
 
   var accounted_for = Ratio(open.size - going_on.size, 1)
   for stage in model.all().filter(at => model.is_ending(at)) + model.traps() {
-    tickets = model.ahead(going_on, next => {
-      model.expected(next, other => if model.reached(stage).has(other) { 1 } else { 0 })
-    })
-
+    tickets = model.ahead(going_on, next => model.chance(next, stage))
     verb = if model.is_ending(stage) { "will end in" } else { "will be trapped at" }
     rows.push(("{verb} {model.name(stage)}", tickets.rounded(), tickets.exact()))
     accounted_for = accounted_for.plus(tickets)

@@ -366,20 +366,27 @@ fn plan_row(change: model.Change) -> Text {
   "{change.plan},s{change.stage},{cells}\n"
 }
 
-// Writes the files, and compares what the program makes of them with the model's report, with
-// and without the backlog.
-fn expect_model_report(listed: [Listed], visits: [model.Visit], changes: [model.Change] = []) {
+fn read_records(listed: [Listed], visits: [model.Visit]) -> Records {
   var stages_file = "stage,kind,cost\n"
   for at, Listed { is_ending, cost } in listed {
     stages_file += "s{at},{if is_ending { "ending" } else { "work" }},{cost.written}\n"
   }
 
   rows = visits.map(visit => "{visit.ticket},s{visit.stage}\n").join("")
-  contents = "ticket,stage\n{rows}"
-  plans = plans_header + changes.map(change => plan_row(change)).join("")
-  plans_file: Str? = if changes.is_empty() { none } else { plans }
+  histories.read("ticket,stage\n{rows}", process.read(stages_file))
+}
+
+fn write_plans(changes: [model.Change]) -> Text? {
+  if changes.is_empty() { return none }
+  plans_header + changes.map(change => plan_row(change)).join("")
+}
+
+// Writes the files, and compares what the program makes of them with the model's report, with
+// and without the backlog.
+fn expect_model_report(listed: [Listed], visits: [model.Visit], changes: [model.Change] = []) {
+  plans_file = write_plans(changes)
   expected = model.report(model_stages(listed), visits, changes)
-  records = histories.read(contents, process.read(stages_file)) catch problem {
+  records = read_records(listed, visits) catch problem {
     expect problem.message == expected
     return
   }
@@ -450,9 +457,8 @@ fn random_plan(edit rng: random.Rng, plan: Str, moves: Map<Int, List<Int>>) -> L
   changes
 }
 
-test "any plans, with mixed rows, match the model" (seed: u32) {
-  set_time_limit(120s)
-
+// Draws stages, histories and four plans, once for each number of stages up to six.
+fn with_random_plans(seed: u32, check: fn([Listed], [model.Visit], [model.Change])) {
   var rng = random.new(seed)
   for size in 1..=6 {
     listed = List.filled_by(size, _ => {
@@ -464,8 +470,29 @@ test "any plans, with mixed rows, match the model" (seed: u32) {
     var changes = List<model.Change>()
     for plan in ["p", "q", "r", "s"] { changes.extend(random_plan(edit rng, plan, moves)) }
     rng.shuffle(edit changes)
-    expect_model_report(listed, visits, changes)
+    check(listed, visits, changes)
   }
+}
+
+test "any plans, with mixed rows, match the model" (seed: u32) {
+  set_time_limit(120s)
+
+  with_random_plans(seed, (listed, visits, changes) => expect_model_report(listed, visits, changes))
+}
+
+test "no plan is called best without just the endings whose chances it changes" (seed: u32) {
+  set_time_limit(120s)
+
+  with_random_plans(seed, (listed, visits, changes) => {
+    // Histories in which no ticket has an onward route leave nothing to plan for.
+    if changes.is_empty() { return }
+    text = report_on(read_records(listed, visits), write_plans(changes))
+    best = listed_after(text, "Best plan").first() else return
+    before = endings_under(text, "For a new ticket")
+    after = endings_under(text, "For a new ticket, with plan {best}")
+    expect endings_under(text, "Plan {best} changes where new tickets end").keys()
+      == before.keys().filter(ending => after.get(ending) != before.get(ending))
+  })
 }
 
 test "every set of moves among three work stages and an ending matches the model" {
