@@ -25,6 +25,7 @@
 12. The `Never reached` line names just the endings that no ticket reached.
 13. The `New tickets start` line names just the starts that the forecast uses, with their true counts.
     It's there whenever they're at more than one stage.
+14. I'm never told that a plan is best without seeing each ending whose chance it changes.
 
 ## Other rules
 - A visited work stage has no onward route if the observed moves from it lead to no ending and to no

@@ -53,6 +53,10 @@ and costs, its traps and its forecast for a new ticket. It ends:
 
     Best plan: checklist, saving 14.50 per new ticket
 
+    Plan checklist changes where new tickets end
+      ends in solved     72.85%  was 68.23%
+      ends in abandoned  27.15%  was 31.77%
+
 Rows with the same `plan` are one plan, in any order, and each plan changes today's process on its own.
 - A **cost** row fills in only `cost`, the new cost of a visit to `stage`, which may be an ending.
 - A **cut** row takes a share, above 0% and at most 100%, of today's chance of the observed move from
@@ -61,6 +65,11 @@ Rows with the same `plan` are one plan, in any order, and each plan changes toda
 
 Plans are judged as removals are, below. A plan can make a trap, or open one. If it traps a stage that
 isn't trapped today, it has no saving, even if no new ticket could get there.
+
+The best plan is chosen by cost, so it **may save by giving up on tickets**. The last section shows
+that. It has a row for each ending whose exact chance for a new ticket differs from today's, even if
+the two round alike, and it's left out if there are none. Traps get no rows. It's about the best plan
+alone, so for one that's tied with it, look at that plan's own forecast.
 
 ## Today's backlog
     tmp/main --backlog example/stages.csv example/tickets.csv

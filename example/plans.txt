@@ -35,3 +35,7 @@ Saving per new ticket, by plan
   better triage  10.69  2149/201
 
 Best plan: checklist, saving 14.50 per new ticket
+
+Plan checklist changes where new tickets end
+  ends in solved     72.85%  was 68.23%
+  ends in abandoned  27.15%  was 31.77%

@@ -2,13 +2,16 @@
 part appraisal_lemmas
 
 import ./forecast { Forecast, Solution, can_visit }
-import ./fraction
+import ./fraction { Fraction }
 import ./outcomes { is_in_trap }
 import ./plan { Plan }
 import ./savings { Best, Saving, Verdict }
 
 // `after` is what a new ticket could expect in the `changed` process.
-pub data Appraisal { changed: Solution, after: Forecast, verdict: Verdict }
+pub data Appraisal { changed: Solution, after: Forecast, verdict: Verdict, shifts: List<Shift> }
+
+// An ending whose chance for a new ticket is changed by a plan.
+pub data Shift { ending: Size, before: Fraction, after: Fraction }
 
 // A plan may change many stages at once, so its chain is solved from scratch.
 pub fn appraise(plan: Plan, today: Solution) -> Appraisal {
@@ -36,7 +39,29 @@ pub fn appraise(plan: Plan, today: Solution) -> Appraisal {
     :saves(Saving.between(before, after))
   }
 
-  Appraisal { changed, after, verdict }
+  Appraisal { changed, after, verdict, shifts: find_shifts(today, before, changed, after) }
+}
+
+// A plan may make or open a trap, so the two forecasts' chances can't be paired by position.
+fn find_shifts(
+  today: Solution,
+  before: Forecast,
+  changed: Solution,
+  after: Forecast,
+) -> List<Shift> {
+  var shifts = List<Shift>()
+  for ending in 0..today.chain.size() {
+    if not today.chain.is_ending(ending) { continue }
+    shift = Shift {
+      ending,
+      before: today.chance_of_ending(before, ending),
+      after: changed.chance_of_ending(after, ending),
+    }
+
+    if shift.after.compare(shift.before) != 0 { shifts.push(shift) }
+  }
+
+  shifts
 }
 
 fn traps_a_new_stage(today: Solution, changed: Solution) -> Bool {

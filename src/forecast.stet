@@ -95,6 +95,10 @@ pub fn Solution.for_new_ticket(self) -> Forecast {
   @forecast(@chain.starts)
 }
 
+pub fn Solution.chance_of_ending(self, expected: Forecast, ending: Size) -> Fraction {
+  expected.chances[@outcomes.of_stage[ending] else panic("an ending is an outcome")]
+}
+
 // The forecast's flow balances, and every figure is one of its visits, or a sum of them, over the
 // same denominator. The chances of all endings and traps total exactly one.
 pub spec fn Solution.gives(self, expected: Forecast) -> Bool {

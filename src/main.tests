@@ -590,6 +590,11 @@ test "a plan's cuts each take a share of today's chance" with scenarios {
 
     Best plan: sort, saving 4.78 per new ticket
 
+    Plan sort changes where new tickets end
+      ends in solved     88.72%  was 83.33%
+      ends in refunded    3.50%  was 0.00%
+      ends in abandoned   7.78%  was 16.67%
+
     """
   expect_plans(listed, routes, plans_file, added)
 }
@@ -721,6 +726,9 @@ test "a plan can open a trap, and tie with another" with scenarios {
 
     Best plan: chase, which makes the expected cost finite
     Tied with: remind
+
+    Plan chase changes where new tickets end
+      ends in solved  100.00%  was 75.00%
 
     """
   expect_plans(listed, routes, plans_file, added)
@@ -912,6 +920,10 @@ test "the backlog follows the plans, and is still about today's process" with sc
       checklist  14.77  1964/133
 
     Best plan: checklist, saving 14.77 per new ticket
+
+    Plan checklist changes where new tickets end
+      ends in solved     78.95%  was 71.43%
+      ends in abandoned  21.05%  was 28.57%
 
     """
   with_desk(busy_desk, three_open, () => {

@@ -2,7 +2,7 @@
 // fraction can be too long to take in.
 import printf
 import unicode
-import ./appraisal
+import ./appraisal { Shift }
 import ./backlog { Backlog }
 import ./chain { Chain }
 import ./forecast { Forecast, Solution }
@@ -178,6 +178,7 @@ fn describe_rework(solution: Solution) -> List<Text> {
 
 fn describe_plans(today: Solution, plans: [Plan]) -> List<Text> {
   var sections = List<Text>(), rows = List<Row>(), verdicts = List<Verdict>()
+  var shifts = List<List<Shift>>()
   for plan in plans {
     priced = appraisal.appraise(plan, today)
     changed = priced.changed
@@ -187,6 +188,7 @@ fn describe_plans(today: Solution, plans: [Plan]) -> List<Text> {
     sections.push(section(heading, forecast_rows(changed, priced.after)))
     rows.push(verdict_row(plan.name, priced.verdict))
     verdicts.push(priced.verdict)
+    shifts.push(priced.shifts)
   }
 
   scope = scope_of_savings(today)
@@ -194,7 +196,15 @@ fn describe_plans(today: Solution, plans: [Plan]) -> List<Text> {
   best = savings.find_best(verdicts) else return sections + [line("No plan gives a saving.")]
   var advice = line("Best plan: {plans[best.at].name}, {describe_gain(best.saving, scope)}")
   for tie in best.ties { advice += line("Tied with: {plans[tie].name}") }
-  sections + [advice]
+  sections + [advice, describe_shifts(today.chain, plans[best.at], shifts[best.at])]
+}
+
+fn describe_shifts(chain: Chain, plan: Plan, shifts: [Shift]) -> Text {
+  rows: List<Row> = shifts.map(shift => {
+    ["ends in {chain.name(shift.ending)}", shift.after.percent(), "was {shift.before.percent()}"]
+  })
+
+  section("Plan {plan.name} changes where new tickets end", rows)
 }
 
 fn change_rows(plan: Plan, today: Chain, changed: Chain) -> List<Row> {

@@ -243,6 +243,8 @@ test "a plan's name can't control the terminal" {
   rows = "\"{name}\",a,,,,0\n\"{name}2\",a,,,,0"
   text = report_on(records_of("aY"), plans_header + rows)
   expect text.count("p\u{fffd}\u{fffd}\u{fffd}q") == 8
+  expect report_on(records_of("aZ"), plans_header + "\"{name}\",a,Z,100%,Y,")
+    .contains("\nPlan p\u{fffd}\u{fffd}\u{fffd}q changes where")
 }
 
 test "an ending's chance is shown to change, however slightly" {
@@ -484,9 +486,12 @@ test "no plan is called best without just the endings whose chances it changes" 
   set_time_limit(120s)
 
   with_random_plans(seed, (listed, visits, changes) => {
-    // Histories in which no ticket has an onward route leave nothing to plan for.
-    if changes.is_empty() { return }
-    text = report_on(read_records(listed, visits), write_plans(changes))
+    records = read_records(listed, visits) catch problem {
+      expect problem.message == "no ticket has an onward route"
+      return
+    }
+
+    text = report_on(records, write_plans(changes))
     best = listed_after(text, "Best plan").first() else return
     before = endings_under(text, "For a new ticket")
     after = endings_under(text, "For a new ticket, with plan {best}")

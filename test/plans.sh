@@ -28,4 +28,13 @@ timeout 30 "$PROGRAM" --plans plans.csv stages.csv tickets.csv > report
 
 head -n "$(wc -l < today)" report | diff today -
 test "$(awk '$1 ~ /^p[0-9]+$/ && $3 == (33 - 2 * substr($1, 2)) "/2"' report | wc -l)" -eq 20
-tail -n 1 report | grep -qxF 'Best plan: p1, saving 15.50 per new ticket'
+
+# Today, half of the tickets come to each ending.
+tail -n 5 report > advice
+diff - advice <<END
+Best plan: p1, saving 15.50 per new ticket
+
+Plan p1 changes where new tickets end
+  ends in s0     0.00%  was 50.00%
+  ends in s11  100.00%  was 50.00%
+END
