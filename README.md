@@ -112,6 +112,9 @@ All the files are CSV in UTF-8, with a header. Other columns are ignored.
   `solved` seems to lead only to reopening.
 - Give **whole histories**. One that's missing its beginning, as in an export of a date range, is
   taken as a new ticket, which can make new tickets look too cheap.
+- Give **each visit once, oldest first**. A slip in an unfinished ticket isn't caught, and can look like
+  rework. If overlapping exports give an open `repair review` twice, or it's listed newest first, that
+  counts as a move from review to repair, and you may be told to remove a step that no ticket took.
 
 It exits with 1 for a mistake in a file or if no ticket has an onward route, 2 for a wrong command
 line or a file that can't be read, and 3 if the output couldn't be written.

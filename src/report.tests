@@ -136,6 +136,11 @@ test "the stages' order decides which half of a detour is the step back" {
   expect report("cY cecY ceZ").contains("Best step to remove: e -> c,")
 }
 
+test "an unfinished ticket's rows look like rework if they're repeated or reversed" {
+  expect report("abY ab").ends_with("\nThere are no rework steps.\n")
+  expect report(each("abY abab", "abY ba")).contains("Best step to remove: b -> a,")
+}
+
 // Returns what the backlog adds to the report, which is otherwise the same.
 fn backlog_section(words: Str) -> Text {
   whole = report_on(records_of(words), with_backlog: true)
