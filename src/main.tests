@@ -1559,3 +1559,24 @@ test "the endings that the best plan changes come after its ties, and before the
       == CommandResult { stdout: "{today}\n{added}" }
   })
 }
+
+test "a second plans file is refused, even if it's the same" with scenarios {
+  with_desk(busy_desk, ["repair review solved"], () => {
+    scenarios.write_file("big.csv", "plan,stage,next,cut,instead,cost\nbig,repair,,,,1\n")
+    scenarios.write_file("small.csv", "plan,stage,next,cut,instead,cost\nsmall,repair,,,,29\n")
+    refusal = CommandResult {
+      exit_code: 2,
+      stderr: "endup: --plans was given twice (see --help)\n",
+    }
+
+    expect run_command("--plans big.csv --plans small.csv stages.csv tickets.csv") == refusal
+    expect run_command("--plans big.csv stages.csv tickets.csv --plans=big.csv") == refusal
+  })
+}
+
+test "a second --backlog loses nothing, and is allowed" with scenarios {
+  with_tool(() => {
+    expect run_command("--backlog --backlog stages.csv tickets.csv")
+      == CommandResult { stdout: "{example_report}\n{backlog_report}" }
+  })
+}
