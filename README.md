@@ -58,6 +58,7 @@ and costs, its traps and its forecast for a new ticket. It ends:
       ends in abandoned  27.15%  was 31.77%
 
 Rows with the same `plan` are one plan, in any order, and each plan changes today's process on its own.
+Put all the plans in one file, since a second `--plans` is refused as a wrong command line.
 - A **cost** row fills in only `cost`, the new cost of a visit to `stage`, which may be an ending.
 - A **cut** row takes a share, above 0% and at most 100%, of today's chance of the observed move from
   `stage` to `next`. That goes to the stage `instead`, even by a new move. With `instead` blank, it's

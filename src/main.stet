@@ -59,7 +59,7 @@ fn make_report(options: Options) -> Text {
 }
 
 fn main() -> u8 {
-  options = cli.read<Options>("endup") catch e { return cli.report(e) }
+  options = cli.read<Options>("endup", reject_repeats: true) catch e { return cli.report(e) }
   text = make_report(options) catch e {
     return match e {
       Mistake(mistake) => io.report(1, "endup: {system.unquoted_line(mistake.message)}")
