@@ -165,7 +165,8 @@ printing it, are only tested.
 - *Stages left out.* A stage has an onward route exactly if the observed moves from it lead to an
   ending or a loop. Just the visited stages with none are listed as having none. Only they and the
   unvisited work stages are left out, and the rest keep their costs and their order.
-- *Endings.* Only a stage that's listed as an ending is counted as one, wherever a history stops.
+- *Endings.* Only a stage that's listed as an ending is counted as one, wherever a history stops. Just
+  the endings that are in no history are listed as never reached, in the stages' order.
 - *Traps.* A work stage is in a trap exactly if everywhere that it leads to leads back to it, not
   counting the stages that are left out. Separate traps stay separate, and each of today's is a loop.
 - *Rework.* Every rework step outside a trap is found, and nothing else is called one.
@@ -186,6 +187,8 @@ and has to fit exactly. The check is proved, and so is this, of answers that pas
   nothing. If none is advised, none beats doing nothing. The same holds for plans and the best plan.
   Here a finite cost for a new ticket beats one that isn't, and otherwise the lower spending outside
   traps wins. Removing a move that isn't rework is never considered, and could save more.
+- *Changed endings.* For each plan, just the endings whose exact chance for a new ticket differs from
+  today's are found, in the stages' order, each with both chances.
 - *The backlog.* Its endings, traps and tickets with no forecast total the unfinished tickets exactly.
   The figures are exact for the tickets that have a forecast, starting where they are, and only later
   visits are charged. They have no finite cost exactly if one of them is in a trap or can reach one.
@@ -195,9 +198,11 @@ more tickets. It's checked too that a new ticket can take each rework step, sinc
 
 **Only tested**
 - Reading the files: the CSV, the stages, costs and shares, grouping a plan's rows, and refusing
-  mistakes or histories in which no ticket has an onward route.
+  mistakes, a second `--plans`, or histories in which no ticket has an onward route.
 - The `Tickets:` line, how many tickets visited each stage that's left out, and the list of unvisited
   stages.
+- That the `New tickets start` line has the starts that were counted, and that the changed endings
+  that are printed are the best plan's.
 - That the backlog's tickets with no forecast are just those at stages with no onward route, when its
   cost is shown as `not known` or `not finite`, and that `--backlog` changes nothing above its section.
 - Which of its stages a trap is named after, and which steps or plans tie and which comes first.

@@ -26,6 +26,9 @@ pub fn appraise(plan: Plan, today: Solution) -> Appraisal {
   }
 
   claim if today.for_new_ticket() returns before { result.is_right(today, before) }
+  claim if today.for_new_ticket() returns before {
+    are_the_shifts(result.shifts, today, before, result.changed, result.after)
+  }
 
   changed = forecast.solve(plan.apply(today.chain))
   before = today.for_new_ticket()
@@ -49,6 +52,13 @@ fn find_shifts(
   changed: Solution,
   after: Forecast,
 ) -> List<Shift> {
+  proved require changed.chain.size() == today.chain.size()
+  proved require every stage in 0..today.chain.size() {
+    changed.chain.is_ending(stage) == today.chain.is_ending(stage)
+  }
+
+  claim are_the_shifts(result, today, before, changed, after)
+
   var shifts = List<Shift>()
   for ending in 0..today.chain.size() {
     if not today.chain.is_ending(ending) { continue }

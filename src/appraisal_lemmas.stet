@@ -1,4 +1,4 @@
-// What a plan's verdict means, and why no plan beats the best one.
+// What a plan's verdict and shifts mean, and why no plan beats the best one.
 part of appraisal
 
 spec fn has_a_new_trap(today: Solution, changed: Solution) -> Bool {
@@ -18,6 +18,41 @@ pub spec fn Appraisal.is_right(self, today: Solution, before: Forecast) -> Bool 
     :traps_more => not has_a_new_trap(today, @changed) and not @traps_no_more(today, before)
     :leaves_no_way_out => has_a_new_trap(today, @changed)
   }
+}
+
+// Returns none if the stage isn't an ending.
+spec fn ending_chance(solution: Solution, expected: Forecast, stage: Int) -> Fraction? {
+  some(some(at)) = solution.outcomes.of_stage.get(stage) else return none
+  some(:ending(ending)) = solution.outcomes.all.get(at) else return none
+  if ending == stage { expected.chances.get(at) } else { none }
+}
+
+spec fn are_equal(one: Fraction, other: Fraction) -> Bool {
+  one.is_at_most(other) and other.is_at_most(one)
+}
+
+// Each shift has one ending's two chances, which differ. They're in the stages' order, and an
+// ending that has no shift keeps exactly its chance.
+spec fn are_the_shifts(
+  shifts: [Shift],
+  today: Solution,
+  before: Forecast,
+  changed: Solution,
+  after: Forecast,
+) -> Bool {
+  (every shift in shifts {
+    ending_chance(today, before, shift.ending) == shift.before
+      and ending_chance(changed, after, shift.ending) == shift.after
+      and not are_equal(shift.before, shift.after)
+  })
+    and (every at in 1..shifts.size { shifts[at - 1].ending < shifts[at].ending })
+    and every stage in 0..today.chain.size() {
+      if today.chain.is_ending(stage) and not shifts.any(shift => shift.ending == stage) {
+        ending_chance(today, before, stage) is some(was)
+          and ending_chance(changed, after, stage) is some(now)
+          and are_equal(was, now)
+      }
+    }
 }
 
 // A finite cost is no worse than one that isn't. Otherwise, what counts is spending outside traps.

@@ -60,12 +60,26 @@ spec fn names_without_a_route(chain: Chain, histories: [History], count: Int) ->
   }
 }
 
+// Returns those among the first `count` stages.
+spec fn names_never_reached(stages: [Stage], histories: [History], count: Int) -> [Text] {
+  last = stages.get(count - 1) else return []
+  earlier = names_never_reached(stages, histories, count - 1)
+  if last.kind is :ending and not was_visited(histories, count - 1) {
+    earlier + [last.name]
+  } else {
+    earlier
+  }
+}
+
 fn Records.new(listed: Process, take histories: List<History>) -> Records {
   // Just the visited stages with no onward route are named as such, in the stages' order.
   claim if Chain.observe(listed, old histories) returns whole {
     result.no_onward_route.map(stage => stage.name)
       == names_without_a_route(whole, old histories, listed.stages.size)
   }
+
+  // Just the endings that are in none of the whole histories are named as never reached, in order.
+  claim result.unreached == names_never_reached(listed.stages, old histories, listed.stages.size)
 
   // Where an unfinished history stops is never by itself a trap.
   claim if Chain.observe(result.process, result.histories) returns kept {
