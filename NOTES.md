@@ -1,9 +1,7 @@
 # Notes
 
 ## Open questions about the spec
-- What should `--backlog` say of an unfinished ticket at a stage with no onward route? That stage has
-  no `From` section to go on from. For now the ticket is counted where it is and gets no forecast,
-  and `still to spend` is `not known`, with the other tickets' cost on the row below.
+None.
 
 ## Rules that must always hold
 1. From every stage in the report, the chances of all endings and traps total exactly one.

@@ -67,10 +67,10 @@ Put all the plans in one file, since a second `--plans` is refused as a wrong co
 Plans are judged as removals are, below. A plan can make a trap, or open one. If it traps a stage that
 isn't trapped today, it has no saving, even if no new ticket could get there.
 
-The best plan is chosen by cost, so it **may save by giving up on tickets**. The last section shows
-that. It has a row for each ending whose exact chance for a new ticket differs from today's, even if
-the two round alike, and it's left out if there are none. Traps get no rows. It's about the best plan
-alone, so for one that's tied with it, look at that plan's own forecast.
+The best plan is chosen by cost, and **may save by giving up on tickets**. So a section follows the
+advice, with a row for each ending whose exact chance for a new ticket differs from today's, even if
+the two round alike. Traps get no rows, and with no rows there's no section. It's about the best plan
+alone. For one that's tied with it, look at that plan's own forecast.
 
 ## Today's backlog
     tmp/main --backlog example/stages.csv example/tickets.csv
@@ -93,7 +93,8 @@ Two things add rows. The endings and these rows total the unfinished tickets exa
   `still to spend` is `not finite`, and `to spend outside traps` follows.
 - A ticket at a stage with **no onward route** has its `now at` row, but nothing is known of what comes
   next. It's counted under `no forecast`, and not toward any ending. `still to spend` is then
-  `not known`, unless it's not finite, and `to spend on the others` follows.
+  `not known`, and `to spend on the others` follows. If a trap is in reach too, it's `not finite`, and
+  the row below is `to spend on the others outside traps`.
 
 A `to spend` row is left out if it would be 0.
 

@@ -99,3 +99,8 @@ None of these breaks a written rule, but each could hurt a user. The stages are 
    nearly every stage, they take 17 s, or 65 s with a spreadsheet's shares, such as `33.3333333333333%`.
    Twenty plans that each set one cost take ten work stages and 5,000 endings from 3 s to 14 s. With no
    plans, 100 work stages and 5,000 endings take 30 s.
+
+## The owner's answers to both reviews
+The ticket "Five ways that I'm misled with no warning" answers cases 2, 3 and 9 of the first review,
+and 1, 2 and 5 of the second. README.md has the rules that came of it. The owner settled all the other
+cases as built.
