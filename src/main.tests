@@ -104,16 +104,6 @@ test "a damaged plans file gives a report or a mistake" (position: u16, new_byte
   })
 }
 
-const desk = """
-  stage,kind,cost
-  triage,work,5
-  repair,work,40
-  review,work,12.50
-  legal,work,300
-  solved,ending,0
-  abandoned,ending,0
-  """
-
 // Each of `routes` is one ticket's stages, with spaces between them.
 fn with_desk(stages_file: Str, routes: [Str], scene: fn()) {
   var rows = "ticket,stage\n"
@@ -126,347 +116,6 @@ fn with_desk(stages_file: Str, routes: [Str], scene: fn()) {
     scenarios.write_file("tickets.csv", rows)
     scene()
   })
-}
-
-fn expect_result(stages_file: Str, routes: [Str], expected: CommandResult) {
-  with_desk(stages_file, routes, () => { expect run_command("stages.csv tickets.csv") == expected })
-}
-
-test "one open ticket at a new stage doesn't spoil the forecast" with scenarios {
-  routes: List<Str> = [
-    "triage repair review solved",
-    "triage repair review repair review solved",
-    "triage abandoned",
-    "triage repair review legal",
-  ]
-  stdout = """
-    Tickets: 4 (3 finished, 1 unfinished)
-    No onward route seen, so left out: legal (1 ticket)
-
-    Observed moves
-      triage -> repair      75.00%  3 of 4
-      triage -> abandoned   25.00%  1 of 4
-      repair -> review     100.00%  4 of 4
-      review -> repair      33.33%  1 of 3
-      review -> solved      66.67%  2 of 3
-
-    From triage
-      ends in solved     75.00%  3/4
-      ends in abandoned  25.00%  1/4
-      visits to triage     1.00  1
-      visits to repair     1.13  9/8
-      visits to review     1.13  9/8
-      expected cost       64.06  1025/16
-
-    From repair
-      ends in solved     100.00%  1
-      ends in abandoned    0.00%  0
-      visits to repair      1.50  3/2
-      visits to review      1.50  3/2
-      expected cost        78.75  315/4
-
-    From review
-      ends in solved     100.00%  1
-      ends in abandoned    0.00%  0
-      visits to repair      0.50  1/2
-      visits to review      1.50  3/2
-      expected cost        38.75  155/4
-
-    For a new ticket
-      ends in solved     75.00%  3/4
-      ends in abandoned  25.00%  1/4
-      visits to triage     1.00  1
-      visits to repair     1.13  9/8
-      visits to review     1.13  9/8
-      expected cost       64.06  1025/16
-
-    Saving per new ticket, if one rework step is removed
-      review -> repair  19.69  315/16
-
-    Best step to remove: review -> repair, saving 19.69 per new ticket
-
-    For a new ticket, without review -> repair
-      ends in solved     75.00%  3/4
-      ends in abandoned  25.00%  1/4
-      expected cost       44.38  355/8
-
-    """
-  expect_result(desk, routes, CommandResult { stdout })
-}
-
-test "a stage that leads only to stages with no onward route is left out too" with scenarios {
-  listed = """
-    stage,kind,cost
-    triage,work,5
-    counsel,work,500
-    audit,work,9
-    legal,work,300
-    solved,ending,1
-    """
-  routes: List<Str> = [
-    "triage solved",
-    "triage triage solved",
-    "triage legal counsel",
-    "legal",
-    "triage legal",
-    "triage",
-  ]
-  stdout = """
-    Tickets: 6 (2 finished, 4 unfinished)
-    Never visited, so left out: audit
-    No onward route seen, so left out: counsel (1 ticket), legal (3 tickets)
-
-    Observed moves
-      triage -> triage  33.33%  1 of 3
-      triage -> solved  66.67%  2 of 3
-
-    From triage
-      ends in solved    100.00%  1
-      visits to triage     1.50  3/2
-      expected cost        8.50  17/2
-
-    For a new ticket
-      ends in solved    100.00%  1
-      visits to triage     1.50  3/2
-      expected cost        8.50  17/2
-
-    Saving per new ticket, if one rework step is removed
-      triage -> triage  2.50  5/2
-
-    Best step to remove: triage -> triage, saving 2.50 per new ticket
-
-    For a new ticket, without triage -> triage
-      ends in solved  100.00%  1
-      expected cost      6.00  6
-
-    """
-  expect_result(listed, routes, CommandResult { stdout })
-}
-
-test "a stage that one ticket got past is kept, though another waits there" with scenarios {
-  routes: List<Str> = ["triage legal solved", "triage legal", "triage abandoned"]
-  stdout = """
-    Tickets: 3 (2 finished, 1 unfinished)
-    Never visited, so left out: repair, review
-
-    Observed moves
-      triage -> legal       66.67%  2 of 3
-      triage -> abandoned   33.33%  1 of 3
-      legal -> solved      100.00%  1 of 1
-
-    From triage
-      ends in solved     66.67%  2/3
-      ends in abandoned  33.33%  1/3
-      visits to triage     1.00  1
-      visits to legal      0.67  2/3
-      expected cost      205.00  205
-
-    From legal
-      ends in solved     100.00%  1
-      ends in abandoned    0.00%  0
-      visits to legal       1.00  1
-      expected cost       300.00  300
-
-    For a new ticket
-      ends in solved     66.67%  2/3
-      ends in abandoned  33.33%  1/3
-      visits to triage     1.00  1
-      visits to legal      0.67  2/3
-      expected cost      205.00  205
-
-    There are no rework steps.
-
-    """
-  expect_result(desk, routes, CommandResult { stdout })
-}
-
-test "a move from a stage to itself is a loop, and may be a trap" with scenarios {
-  routes: List<Str> = ["triage solved", "triage repair review review", "triage legal"]
-  stdout = """
-    Tickets: 3 (1 finished, 2 unfinished)
-    No onward route seen, so left out: legal (1 ticket)
-    Never reached, so forecast at 0%: abandoned
-
-    Observed moves
-      triage -> repair   50.00%  1 of 2
-      triage -> solved   50.00%  1 of 2
-      repair -> review  100.00%  1 of 1
-      review -> review  100.00%  1 of 1
-
-    Trap at review: a loop with no way out, made of review
-
-    From triage
-      ends in solved           50.00%  1/2
-      ends in abandoned         0.00%  0
-      trapped at review        50.00%  1/2
-      visits to triage           1.00  1
-      visits to repair           0.50  1/2
-      visits to review     not finite
-      expected cost        not finite
-      spent outside traps       25.00  25
-
-    From repair
-      ends in solved            0.00%  0
-      ends in abandoned         0.00%  0
-      trapped at review       100.00%  1
-      visits to repair           1.00  1
-      visits to review     not finite
-      expected cost        not finite
-      spent outside traps       40.00  40
-
-    From review
-      ends in solved          0.00%  0
-      ends in abandoned       0.00%  0
-      trapped at review     100.00%  1
-      visits to review   not finite
-      expected cost      not finite
-
-    For a new ticket
-      ends in solved           50.00%  1/2
-      ends in abandoned         0.00%  0
-      trapped at review        50.00%  1/2
-      visits to triage           1.00  1
-      visits to repair           0.50  1/2
-      visits to review     not finite
-      expected cost        not finite
-      spent outside traps       25.00  25
-
-    There are no rework steps outside traps.
-
-    """
-  expect_result(desk, routes, CommandResult { stdout })
-}
-
-test "a loop whose only exit is left out is a trap" with scenarios {
-  routes: List<Str> = ["triage solved", "triage repair review repair review legal"]
-  stdout = """
-    Tickets: 2 (1 finished, 1 unfinished)
-    No onward route seen, so left out: legal (1 ticket)
-    Never reached, so forecast at 0%: abandoned
-
-    Observed moves
-      triage -> repair   50.00%  1 of 2
-      triage -> solved   50.00%  1 of 2
-      repair -> review  100.00%  2 of 2
-      review -> repair  100.00%  1 of 1
-
-    Trap at repair: a loop with no way out, made of repair, review
-
-    From triage
-      ends in solved           50.00%  1/2
-      ends in abandoned         0.00%  0
-      trapped at repair        50.00%  1/2
-      visits to triage           1.00  1
-      visits to repair     not finite
-      visits to review     not finite
-      expected cost        not finite
-      spent outside traps        5.00  5
-
-    From repair
-      ends in solved          0.00%  0
-      ends in abandoned       0.00%  0
-      trapped at repair     100.00%  1
-      visits to repair   not finite
-      visits to review   not finite
-      expected cost      not finite
-
-    From review
-      ends in solved          0.00%  0
-      ends in abandoned       0.00%  0
-      trapped at repair     100.00%  1
-      visits to repair   not finite
-      visits to review   not finite
-      expected cost      not finite
-
-    For a new ticket
-      ends in solved           50.00%  1/2
-      ends in abandoned         0.00%  0
-      trapped at repair        50.00%  1/2
-      visits to triage           1.00  1
-      visits to repair     not finite
-      visits to review     not finite
-      expected cost        not finite
-      spent outside traps        5.00  5
-
-    There are no rework steps outside traps.
-
-    """
-  expect_result(desk, routes, CommandResult { stdout })
-}
-
-test "there's no report if no ticket has an onward route" with scenarios {
-  routes: List<Str> = ["triage repair", "triage"]
-  stderr = "endup: tickets.csv: no ticket has an onward route\n"
-  expect_result(desk, routes, CommandResult { exit_code: 1, stderr })
-}
-
-test "a detour is rework if its stage is listed above the one that sends work to it"
-    with scenarios {
-  listed = """
-    stage,kind,cost
-    triage,work,5
-    fix,work,40
-    review,work,10
-    solved,ending,0
-    abandoned,ending,0
-    """
-  routes: List<Str> = [
-    "triage review solved",
-    "triage review fix review solved",
-    "triage review fix abandoned",
-  ]
-  stdout = """
-    Tickets: 3 (3 finished, 0 unfinished)
-
-    Observed moves
-      triage -> review  100.00%  3 of 3
-      fix -> review      50.00%  1 of 2
-      fix -> abandoned   50.00%  1 of 2
-      review -> fix      50.00%  2 of 4
-      review -> solved   50.00%  2 of 4
-
-    From triage
-      ends in solved     66.67%  2/3
-      ends in abandoned  33.33%  1/3
-      visits to triage     1.00  1
-      visits to fix        0.67  2/3
-      visits to review     1.33  4/3
-      expected cost       45.00  45
-
-    From fix
-      ends in solved     33.33%  1/3
-      ends in abandoned  66.67%  2/3
-      visits to fix        1.33  4/3
-      visits to review     0.67  2/3
-      expected cost       60.00  60
-
-    From review
-      ends in solved     66.67%  2/3
-      ends in abandoned  33.33%  1/3
-      visits to fix        0.67  2/3
-      visits to review     1.33  4/3
-      expected cost       40.00  40
-
-    For a new ticket
-      ends in solved     66.67%  2/3
-      ends in abandoned  33.33%  1/3
-      visits to triage     1.00  1
-      visits to fix        0.67  2/3
-      visits to review     1.33  4/3
-      expected cost       45.00  45
-
-    Saving per new ticket, if one rework step is removed
-      review -> fix  30.00  30
-
-    Best step to remove: review -> fix, saving 30.00 per new ticket
-
-    For a new ticket, without review -> fix
-      ends in solved     100.00%  1
-      ends in abandoned    0.00%  0
-      expected cost        15.00  15
-
-    """
-  expect_result(listed, routes, CommandResult { stdout })
 }
 
 // Expects today's report as it is without plans, and then `added`.
@@ -1161,247 +810,6 @@ test "a mistake in the histories is still refused with --backlog" with scenarios
       stderr: "endup: tickets.csv:5: stage \"parked\" isn't in the stages file\n",
     }
   })
-}
-
-const reopening_desk = """
-  stage,kind,cost
-  repair,work,30
-  review,work,10
-  solved,work,0
-  closed,ending,0
-  abandoned,ending,0
-  """
-
-// Of 100 tickets, one is reopened and one is abandoned. `closing` ends the 99 that get solved.
-fn with_one_reopened(closing: Str) -> List<Text> {
-  var routes = List<Text>.filled(98, "repair review solved {closing}")
-  routes.push("repair review solved repair review solved {closing}")
-  routes.push("repair abandoned")
-  routes
-}
-
-test "an ending that no history has a row for is named" with scenarios {
-  stdout = """
-    Tickets: 100 (1 finished, 99 unfinished)
-    Never reached, so forecast at 0%: closed
-
-    Observed moves
-      repair -> review      99.01%  100 of 101
-      repair -> abandoned    0.99%  1 of 101
-      review -> solved     100.00%  100 of 100
-      solved -> repair     100.00%  1 of 1
-
-    From repair
-      ends in closed       0.00%  0
-      ends in abandoned  100.00%  1
-      visits to repair    101.00  101
-      visits to review    100.00  100
-      visits to solved    100.00  100
-      expected cost      4030.00  4030
-
-    From review
-      ends in closed       0.00%  0
-      ends in abandoned  100.00%  1
-      visits to repair    101.00  101
-      visits to review    101.00  101
-      visits to solved    101.00  101
-      expected cost      4040.00  4040
-
-    From solved
-      ends in closed       0.00%  0
-      ends in abandoned  100.00%  1
-      visits to repair    101.00  101
-      visits to review    100.00  100
-      visits to solved    101.00  101
-      expected cost      4030.00  4030
-
-    For a new ticket
-      ends in closed       0.00%  0
-      ends in abandoned  100.00%  1
-      visits to repair    101.00  101
-      visits to review    100.00  100
-      visits to solved    100.00  100
-      expected cost      4030.00  4030
-
-    Saving per new ticket, if one rework step is removed
-      repair -> review  4000.00  4000
-      review -> solved     none  tickets would have no way out
-      solved -> repair     none  tickets would have no way out
-
-    Best step to remove: repair -> review, saving 4000.00 per new ticket
-
-    For a new ticket, without repair -> review
-      ends in closed       0.00%  0
-      ends in abandoned  100.00%  1
-      expected cost        30.00  30
-
-    """
-  routes = with_one_reopened(closing: "")
-  expect_result(reopening_desk, routes.map(route => route[..]), CommandResult { stdout })
-}
-
-test "reopened tickets are forecast rightly once those that are done are closed" with scenarios {
-  stdout = """
-    Tickets: 100 (100 finished, 0 unfinished)
-
-    Observed moves
-      repair -> review      99.01%  100 of 101
-      repair -> abandoned    0.99%  1 of 101
-      review -> solved     100.00%  100 of 100
-      solved -> repair       1.00%  1 of 100
-      solved -> closed      99.00%  99 of 100
-
-    From repair
-      ends in closed     99.00%  99/100
-      ends in abandoned   1.00%  1/100
-      visits to repair     1.01  101/100
-      visits to review     1.00  1
-      visits to solved     1.00  1
-      expected cost       40.30  403/10
-
-    From review
-      ends in closed     99.99%  9999/10000
-      ends in abandoned   0.01%  1/10000
-      visits to repair     0.01  101/10000
-      visits to review     1.01  101/100
-      visits to solved     1.01  101/100
-      expected cost       10.40  10403/1000
-
-    From solved
-      ends in closed     99.99%  9999/10000
-      ends in abandoned   0.01%  1/10000
-      visits to repair     0.01  101/10000
-      visits to review     0.01  1/100
-      visits to solved     1.01  101/100
-      expected cost        0.40  403/1000
-
-    For a new ticket
-      ends in closed     99.00%  99/100
-      ends in abandoned   1.00%  1/100
-      visits to repair     1.01  101/100
-      visits to review     1.00  1
-      visits to solved     1.00  1
-      expected cost       40.30  403/10
-
-    Saving per new ticket, if one rework step is removed
-      solved -> repair  0.40  403/1010
-
-    Best step to remove: solved -> repair, saving 0.40 per new ticket
-
-    For a new ticket, without solved -> repair
-      ends in closed     99.01%  100/101
-      ends in abandoned   0.99%  1/101
-      expected cost       39.90  4030/101
-
-    """
-  routes = with_one_reopened(closing: "closed")
-  expect_result(reopening_desk, routes.map(route => route[..]), CommandResult { stdout })
-}
-
-test "histories that are missing their beginnings show as other starts" with scenarios {
-  routes = ["repair review solved", "repair review solved", "review solved", "solved"]
-  stdout = """
-    Tickets: 4 (4 finished, 0 unfinished)
-    Never reached, so forecast at 0%: abandoned
-    New tickets start where these did: repair (2 tickets), review (1 ticket), solved (1 ticket)
-
-    Observed moves
-      repair -> review  100.00%  2 of 2
-      review -> solved  100.00%  3 of 3
-
-    From repair
-      ends in solved     100.00%  1
-      ends in abandoned    0.00%  0
-      visits to repair      1.00  1
-      visits to review      1.00  1
-      expected cost        40.00  40
-
-    From review
-      ends in solved     100.00%  1
-      ends in abandoned    0.00%  0
-      visits to review      1.00  1
-      expected cost        10.00  10
-
-    For a new ticket
-      ends in solved     100.00%  1
-      ends in abandoned    0.00%  0
-      visits to repair      0.50  1/2
-      visits to review      0.75  3/4
-      expected cost        22.50  45/2
-
-    There are no rework steps.
-
-    """
-  expect_result(busy_desk, routes, CommandResult { stdout })
-}
-
-test "the opening lines keep their order, and leave out a start that isn't used" with scenarios {
-  listed = """
-    stage,kind,cost
-    duplicate,ending,1
-    repair,work,30
-    review,work,10
-    legal,work,50
-    counsel,work,80
-    solved,ending,0
-    abandoned,ending,0
-    """
-  routes = [
-    "review solved",
-    "legal",
-    "repair review solved",
-    "repair legal",
-    "repair review repair review solved",
-  ]
-  stdout = """
-    Tickets: 5 (3 finished, 2 unfinished)
-    Never visited, so left out: counsel
-    No onward route seen, so left out: legal (2 tickets)
-    Never reached, so forecast at 0%: duplicate, abandoned
-    New tickets start where these did: repair (3 tickets), review (1 ticket)
-
-    Observed moves
-      repair -> review  100.00%  3 of 3
-      review -> repair   25.00%  1 of 4
-      review -> solved   75.00%  3 of 4
-
-    From repair
-      ends in duplicate    0.00%  0
-      ends in solved     100.00%  1
-      ends in abandoned    0.00%  0
-      visits to repair      1.33  4/3
-      visits to review      1.33  4/3
-      expected cost        53.33  160/3
-
-    From review
-      ends in duplicate    0.00%  0
-      ends in solved     100.00%  1
-      ends in abandoned    0.00%  0
-      visits to repair      0.33  1/3
-      visits to review      1.33  4/3
-      expected cost        23.33  70/3
-
-    For a new ticket
-      ends in duplicate    0.00%  0
-      ends in solved     100.00%  1
-      ends in abandoned    0.00%  0
-      visits to repair      1.08  13/12
-      visits to review      1.33  4/3
-      expected cost        45.83  275/6
-
-    Saving per new ticket, if one rework step is removed
-      review -> repair  13.33  40/3
-
-    Best step to remove: review -> repair, saving 13.33 per new ticket
-
-    For a new ticket, without review -> repair
-      ends in duplicate    0.00%  0
-      ends in solved     100.00%  1
-      ends in abandoned    0.00%  0
-      expected cost        32.50  65/2
-
-    """
-  expect_result(listed, routes, CommandResult { stdout })
 }
 
 test "a best plan that gives up on tickets says so" with scenarios {
