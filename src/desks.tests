@@ -4,6 +4,7 @@
 // output with a file in test/expected.
 import server/scenarios { CommandResult, run_command }
 import ./main
+import ./samples { plans_header }
 
 // The contents of stages.csv, tickets.csv and plans.csv.
 pub data Desk { stages: List<u8>, tickets: List<u8>, plans: List<u8> }
@@ -22,6 +23,10 @@ pub fn Desk.new(stages: Str, routes: List<Text>) -> Desk {
   }
 
   Desk { stages: stages_file.into_bytes(), tickets: tickets_file.into_bytes(), plans: [] }
+}
+
+pub fn Desk.with_plans(self, rows: Str) -> Desk {
+  Desk { ..self, plans: concat([plans_header, rows, "\n"]) }
 }
 
 pub fn Desk.with_files(self, scene: fn()) {
@@ -44,6 +49,14 @@ pub fn Desk.output(self, arguments: Str = "stages.csv tickets.csv", input: [u8] 
   result = @run(arguments, input)
   expect (result.exit_code, result.stderr) == (0, "")
   result.stdout
+}
+
+// Returns what the options add to today's report, which has to come first and be unchanged.
+pub fn Desk.added_by(self, options: Str) -> Text {
+  today = "{@output()}\n"
+  whole = @output("{options} stages.csv tickets.csv")
+  expect whole.starts_with(today)
+  whole[today.size..]
 }
 
 const expected_files = embed "../test/expected/"

@@ -118,351 +118,6 @@ fn with_desk(stages_file: Str, routes: [Str], scene: fn()) {
   })
 }
 
-// Expects today's report as it is without plans, and then `added`.
-fn expect_plans(stages_file: Str, routes: [Str], plans_file: Str, added: Str) {
-  with_desk(stages_file, routes, () => {
-    scenarios.write_file("plans.csv", plans_file)
-    today = run_command("stages.csv tickets.csv").stdout
-    expect run_command("--plans plans.csv stages.csv tickets.csv")
-      == CommandResult { stdout: "{today}\n{added}" }
-  })
-}
-
-fn expect_plans_mistake(stages_file: Str, routes: [Str], rows: Str, message: Str) {
-  with_desk(stages_file, routes, () => {
-    scenarios.write_file("plans.csv", "plan,stage,next,cut,instead,cost\n{rows}")
-    expect run_command("--plans plans.csv stages.csv tickets.csv")
-      == CommandResult { exit_code: 1, stderr: "endup: plans.csv:{message}\n" }
-  })
-}
-
-const repair_desk = """
-  stage,kind,cost
-  repair,work,40
-  review,work,10
-  solved,ending,0
-  abandoned,ending,0
-  """
-
-const reworked_once: [Str; 2] = [
-  "repair review repair review solved",
-  "repair review repair review abandoned",
-]
-
-test "a plan's rows may stand apart, and the larger saving is best" with scenarios {
-  plans_file = """
-    plan,stage,next,cut,instead,cost
-    checklist,review,repair,50%,solved,
-    no rework,review,repair,100%,,
-    checklist,repair,,,,44
-    """
-  added = """
-    Plan checklist
-      review -> repair     25.00%  1/4
-      review -> solved     50.00%  1/2
-      review -> abandoned  25.00%  1/4
-      cost of repair        44.00  44
-
-    For a new ticket, with plan checklist
-      ends in solved     66.67%  2/3
-      ends in abandoned  33.33%  1/3
-      visits to repair     1.33  4/3
-      visits to review     1.33  4/3
-      expected cost       72.00  72
-
-    Plan no rework
-      review -> repair      0.00%  0
-      review -> solved     50.00%  1/2
-      review -> abandoned  50.00%  1/2
-
-    For a new ticket, with plan no rework
-      ends in solved     50.00%  1/2
-      ends in abandoned  50.00%  1/2
-      visits to repair     1.00  1
-      visits to review     1.00  1
-      expected cost       50.00  50
-
-    Saving per new ticket, by plan
-      checklist  28.00  28
-      no rework  50.00  50
-
-    Best plan: no rework, saving 50.00 per new ticket
-
-    """
-  expect_plans(repair_desk, reworked_once, plans_file, added)
-}
-
-test "a plan's cuts each take a share of today's chance" with scenarios {
-  listed = """
-    stage,kind,cost
-    triage,work,4
-    repair,work,40
-    solved,ending,0
-    refunded,ending,20
-    abandoned,ending,0
-    """
-  routes = [
-    "triage repair triage repair solved",
-    "triage repair triage solved",
-    "triage abandoned",
-    "triage repair solved",
-    "triage repair solved",
-    "triage solved",
-  ]
-  plans_file = """
-    plan,stage,next,cut,instead,cost
-    sort,abandoned,,,,2.50
-    sort,triage,repair,20%,,
-    sort,repair,triage,12.5%,refunded,
-    sort,triage,abandoned,50%,repair,
-    """
-  added = """
-    Plan sort
-      triage -> repair     56.25%  9/16
-      triage -> solved     37.50%  3/8
-      triage -> abandoned   6.25%  1/16
-      repair -> triage     35.00%  7/20
-      repair -> solved     60.00%  3/5
-      repair -> refunded    5.00%  1/20
-      cost of abandoned      2.50  5/2
-
-    For a new ticket, with plan sort
-      ends in solved     88.72%  228/257
-      ends in refunded    3.50%  9/257
-      ends in abandoned   7.78%  20/257
-      visits to triage     1.25  320/257
-      visits to repair     0.70  180/257
-      expected cost       33.89  8710/257
-
-    Saving per new ticket, by plan
-      sort  4.78  3682/771
-
-    Best plan: sort, saving 4.78 per new ticket
-
-    Plan sort changes where new tickets end
-      ends in solved     88.72%  was 83.33%
-      ends in refunded    3.50%  was 0.00%
-      ends in abandoned   7.78%  was 16.67%
-
-    """
-  expect_plans(listed, routes, plans_file, added)
-}
-
-test "a plan can make a trap, cost more or change nothing" with scenarios {
-  plans_file = """
-    plan,stage,next,cut,instead,cost
-    never close,review,solved,100%,,
-    never close,review,abandoned,100%,review,
-    dearer,review,,,,12.50
-    same,solved,,,,0
-    """
-  added = """
-    Plan never close
-      review -> repair     75.00%  3/4
-      review -> review     25.00%  1/4
-      review -> solved      0.00%  0
-      review -> abandoned   0.00%  0
-
-    Trap at repair: a loop with no way out, made of repair, review
-
-    For a new ticket, with plan never close
-      ends in solved          0.00%  0
-      ends in abandoned       0.00%  0
-      trapped at repair     100.00%  1
-      visits to repair   not finite
-      visits to review   not finite
-      expected cost      not finite
-
-    Plan dearer
-      cost of review  12.50  25/2
-
-    For a new ticket, with plan dearer
-      ends in solved     50.00%  1/2
-      ends in abandoned  50.00%  1/2
-      visits to repair     2.00  2
-      visits to review     2.00  2
-      expected cost      105.00  105
-
-    Plan same
-      cost of solved  0.00  0
-
-    For a new ticket, with plan same
-      ends in solved     50.00%  1/2
-      ends in abandoned  50.00%  1/2
-      visits to repair     2.00  2
-      visits to review     2.00  2
-      expected cost      100.00  100
-
-    Saving per new ticket, by plan
-      never close   none  tickets would have no way out
-      dearer       -5.00  -5
-      same          0.00  0
-
-    No plan gives a saving.
-
-    """
-  expect_plans(repair_desk, reworked_once, plans_file, added)
-}
-
-test "a plan can open a trap, and tie with another" with scenarios {
-  listed = """
-    stage,kind,cost
-    triage,work,8
-    waiting,work,30
-    solved,ending,0
-    """
-  routes = ["triage solved", "triage solved", "triage solved", "triage waiting waiting"]
-  plans_file = """
-    plan,stage,next,cut,instead,cost
-    cheap,triage,,,,1
-    park,triage,solved,50%,,
-    chase,waiting,waiting,50%,solved,
-    remind,waiting,waiting,50%,solved,
-    """
-  added = """
-    Plan cheap
-      cost of triage  1.00  1
-
-    Trap at waiting: a loop with no way out, made of waiting
-
-    For a new ticket, with plan cheap
-      ends in solved           75.00%  3/4
-      trapped at waiting       25.00%  1/4
-      visits to triage           1.00  1
-      visits to waiting    not finite
-      expected cost        not finite
-      spent outside traps        1.00  1
-
-    Plan park
-      triage -> waiting  62.50%  5/8
-      triage -> solved   37.50%  3/8
-
-    Trap at waiting: a loop with no way out, made of waiting
-
-    For a new ticket, with plan park
-      ends in solved           37.50%  3/8
-      trapped at waiting       62.50%  5/8
-      visits to triage           1.00  1
-      visits to waiting    not finite
-      expected cost        not finite
-      spent outside traps        8.00  8
-
-    Plan chase
-      waiting -> waiting  50.00%  1/2
-      waiting -> solved   50.00%  1/2
-
-    For a new ticket, with plan chase
-      ends in solved     100.00%  1
-      visits to triage      1.00  1
-      visits to waiting     0.50  1/2
-      expected cost        23.00  23
-
-    Plan remind
-      waiting -> waiting  50.00%  1/2
-      waiting -> solved   50.00%  1/2
-
-    For a new ticket, with plan remind
-      ends in solved     100.00%  1
-      visits to triage      1.00  1
-      visits to waiting     0.50  1/2
-      expected cost        23.00  23
-
-    Saving per new ticket outside traps, by plan
-      cheap     7.00  7
-      park      none  more tickets would be trapped
-      chase   -15.00  -15, and no new ticket would be trapped
-      remind  -15.00  -15, and no new ticket would be trapped
-
-    Best plan: chase, which makes the expected cost finite
-    Tied with: remind
-
-    Plan chase changes where new tickets end
-      ends in solved  100.00%  was 75.00%
-
-    """
-  expect_plans(listed, routes, plans_file, added)
-}
-
-test "a new trap rules a plan out, even if it can't be reached" with scenarios {
-  listed = """
-    stage,kind,cost
-    triage,work,4
-    repair,work,40
-    solved,ending,0
-    """
-  routes = ["triage repair solved", "triage solved"]
-  plans_file = """
-    plan,stage,next,cut,instead,cost
-    drop,triage,repair,100%,,
-    drop,repair,solved,100%,repair,
-    half,triage,repair,50%,,
-    """
-  added = """
-    Plan drop
-      triage -> repair    0.00%  0
-      triage -> solved  100.00%  1
-      repair -> repair  100.00%  1
-      repair -> solved    0.00%  0
-
-    Trap at repair: a loop with no way out, made of repair
-
-    For a new ticket, with plan drop
-      ends in solved     100.00%  1
-      trapped at repair    0.00%  0
-      visits to triage      1.00  1
-      expected cost         4.00  4
-
-    Plan half
-      triage -> repair  25.00%  1/4
-      triage -> solved  75.00%  3/4
-
-    For a new ticket, with plan half
-      ends in solved    100.00%  1
-      visits to triage     1.00  1
-      visits to repair     0.25  1/4
-      expected cost       14.00  14
-
-    Saving per new ticket, by plan
-      drop   none  tickets would have no way out
-      half  10.00  10
-
-    Best plan: half, saving 10.00 per new ticket
-
-    """
-  expect_plans(listed, routes, plans_file, added)
-}
-
-test "a plan can't send tickets to a stage that's left out" with scenarios {
-  listed = """
-    stage,kind,cost
-    repair,work,40
-    review,work,10
-    legal,work,300
-    solved,ending,0
-    abandoned,ending,0
-    """
-  routes = [
-    "repair review repair review solved",
-    "repair review repair review abandoned",
-    "repair review legal",
-  ]
-  rows = "refer,repair,,,,35\nrefer,review,repair,50%,legal,\n"
-  message = "3: stage \"legal\" is left out of the report, since it has no onward route"
-  expect_plans_mistake(listed, routes, rows, message)
-}
-
-test "a cut needs somewhere to send its share" with scenarios {
-  rows = "skip,review,repair,50%,,\nskip,repair,review,25%,,\n"
-  message = "3: instead can't be blank, since this plan cuts every move out of \"repair\""
-  expect_plans_mistake(repair_desk, reworked_once, rows, message)
-}
-
-test "a share needs its percent sign" with scenarios {
-  rows = "half,review,repair,0.5,,\n"
-  message = "2: the cut must be above 0% and at most 100%, such as 12.5%, not \"0.5\""
-  expect_plans_mistake(repair_desk, reworked_once, rows, message)
-}
-
 // Expects `today` without the option, and `added` after it with the option.
 fn expect_backlog(stages_file: Str, routes: [Str], today: Str, added: Str) {
   with_desk(stages_file, routes, () => {
@@ -809,162 +464,6 @@ test "a mistake in the histories is still refused with --backlog" with scenarios
       exit_code: 1,
       stderr: "endup: tickets.csv:5: stage \"parked\" isn't in the stages file\n",
     }
-  })
-}
-
-test "a best plan that gives up on tickets says so" with scenarios {
-  routes = ["repair review repair review solved", "repair review abandoned"]
-  plans_file = """
-    plan,stage,next,cut,instead,cost
-    quit,repair,review,100%,abandoned,
-    """
-  added = """
-    Plan quit
-      repair -> review       0.00%  0
-      repair -> abandoned  100.00%  1
-
-    For a new ticket, with plan quit
-      ends in solved       0.00%  0
-      ends in abandoned  100.00%  1
-      visits to repair      1.00  1
-      expected cost        30.00  30
-
-    Saving per new ticket, by plan
-      quit  30.00  30
-
-    Best plan: quit, saving 30.00 per new ticket
-
-    Plan quit changes where new tickets end
-      ends in solved       0.00%  was 50.00%
-      ends in abandoned  100.00%  was 50.00%
-
-    """
-  expect_plans(busy_desk, routes, plans_file, added)
-}
-
-test "a best plan that changes no ending has no section, even if its tie does" with scenarios {
-  listed = """
-    stage,kind,cost
-    repair,work,30
-    review,work,10
-    legal,work,50
-    solved,ending,0
-    abandoned,ending,0
-    """
-  routes = ["repair review solved", "repair abandoned", "legal"]
-  plans_file = """
-    plan,stage,next,cut,instead,cost
-    cheap,repair,,,,25
-    quit,repair,review,100%,abandoned,
-    """
-  added = """
-    Plan cheap
-      cost of repair  25.00  25
-
-    For a new ticket, with plan cheap
-      ends in solved     50.00%  1/2
-      ends in abandoned  50.00%  1/2
-      visits to repair     1.00  1
-      visits to review     0.50  1/2
-      expected cost       30.00  30
-
-    Plan quit
-      repair -> review       0.00%  0
-      repair -> abandoned  100.00%  1
-
-    For a new ticket, with plan quit
-      ends in solved       0.00%  0
-      ends in abandoned  100.00%  1
-      visits to repair      1.00  1
-      expected cost        30.00  30
-
-    Saving per new ticket, by plan
-      cheap  5.00  5
-      quit   5.00  5
-
-    Best plan: cheap, saving 5.00 per new ticket
-    Tied with: quit
-
-    """
-  expect_plans(listed, routes, plans_file, added)
-}
-
-test "the endings that the best plan changes come after its ties, and before the backlog"
-    with scenarios {
-  routes = [
-    "repair review solved",
-    "repair review solved",
-    "repair abandoned",
-    "repair duplicate",
-    "repair review",
-  ]
-  plans_file = """
-    plan,stage,next,cut,instead,cost
-    trim,review,,,,9
-    drop,repair,review,50%,abandoned,
-    cheap,repair,,,,27
-    """
-  added = """
-    Plan trim
-      cost of review  9.00  9
-
-    For a new ticket, with plan trim
-      ends in solved     60.00%  3/5
-      ends in abandoned  20.00%  1/5
-      ends in duplicate  20.00%  1/5
-      visits to repair     1.00  1
-      visits to review     0.60  3/5
-      expected cost       35.40  177/5
-
-    Plan drop
-      repair -> review     30.00%  3/10
-      repair -> abandoned  50.00%  1/2
-      repair -> duplicate  20.00%  1/5
-
-    For a new ticket, with plan drop
-      ends in solved     30.00%  3/10
-      ends in abandoned  50.00%  1/2
-      ends in duplicate  20.00%  1/5
-      visits to repair     1.00  1
-      visits to review     0.30  3/10
-      expected cost       33.00  33
-
-    Plan cheap
-      cost of repair  27.00  27
-
-    For a new ticket, with plan cheap
-      ends in solved     60.00%  3/5
-      ends in abandoned  20.00%  1/5
-      ends in duplicate  20.00%  1/5
-      visits to repair     1.00  1
-      visits to review     0.60  3/5
-      expected cost       33.00  33
-
-    Saving per new ticket, by plan
-      trim   0.60  3/5
-      drop   3.00  3
-      cheap  3.00  3
-
-    Best plan: drop, saving 3.00 per new ticket
-    Tied with: cheap
-
-    Plan drop changes where new tickets end
-      ends in solved     30.00%  was 60.00%
-      ends in abandoned  50.00%  was 20.00%
-
-    For the unfinished tickets
-      now at review             1
-      will end in solved     1.00  1
-      will end in abandoned  0.00  0
-      will end in duplicate  0.00  0
-      still to spend         0.00  0
-
-    """
-  with_desk("{busy_desk}\nduplicate,ending,0", routes, () => {
-    scenarios.write_file("plans.csv", plans_file)
-    today = run_command("stages.csv tickets.csv").stdout
-    expect run_command("--backlog --plans plans.csv stages.csv tickets.csv")
-      == CommandResult { stdout: "{today}\n{added}" }
   })
 }
 

@@ -15,6 +15,8 @@ const stages = """
   Z,ending,10
   """
 
+pub const plans_header = "plan,stage,next,cut,instead,cost\n"
+
 // Each word is a ticket's history, as in "abaY abZ ab".
 pub fn records_of(words: Str) -> Records {
   var rows = "ticket,stage\n"
