@@ -114,6 +114,42 @@ test "a backlog may have nothing left to spend" with scenarios {
   )
 }
 
+test "a ticket with no onward route leaves the backlog's cost unknown" with scenarios {
+  desk = Desk("repair 30, review 10, legal 50, [solved 0]", [
+    "repair review solved",
+    "repair review legal",
+    "repair",
+  ])
+  report = desk.output("--backlog stages.csv", input: desk.tickets)
+  expect_excerpt(report, """
+      no forecast                     1  no onward route seen
+      still to spend          not known
+      to spend on the others      10.00  10
+    """)
+  expect report == expected("backlog_not_known.txt")
+}
+
+test "each trap has a row, and the cost is not finite even if part isn't known" with scenarios {
+  desk = Desk("triage 5, repair 30, waiting 2, chase 3, legal 50, [solved 1]", [
+    "triage repair solved",
+    "triage repair solved",
+    "triage waiting waiting",
+    "triage chase chase",
+    "triage legal",
+    "triage",
+    "triage repair",
+  ])
+  report = desk.output("--backlog stages.csv", input: desk.tickets)
+  expect_excerpt(report, """
+      will be trapped at waiting                  1.20  6/5
+      will be trapped at chase                    1.20  6/5
+      no forecast                                    1  no onward route seen
+      still to spend                        not finite
+      to spend on the others outside traps       19.60  98/5
+    """)
+  expect report == expected("backlog_with_traps.txt")
+}
+
 test "a mistake in the histories is still refused with --backlog" with scenarios {
   desk = Desk(repair_and_review, ["repair solved", "repair parked"])
   expect desk.run("--backlog stages.csv tickets.csv") == CommandResult {

@@ -85,6 +85,45 @@ test "a detour is rework if its stage is listed above the one that sends work to
   expect report == expected("detour.txt")
 }
 
+test "of two removals that tie, the first is advised and the other is named" with scenarios {
+  routes: List<Text> = ["repair repair review solved", "repair review review solved"]
+  report = Desk("repair 30, review 30, [solved 0]", routes).output()
+  expect_excerpt(report, """
+    Best step to remove: repair -> repair, saving 15.00 per new ticket
+    Tied with: review -> review
+    """)
+  expect report == expected("tied_removals.txt")
+}
+
+test "a removal that keeps new tickets out of a trap beats a larger saving" with scenarios {
+  report = Desk("triage 5, repair 30, review 40, waiting 2, [solved 0]", [
+    "repair triage repair review review solved",
+    "repair review solved",
+    "repair triage waiting waiting",
+  ]).output()
+  expect_excerpt(report, """
+      repair -> triage  -6.67  -20/3, and no new ticket would be trapped
+      review -> review  13.33  40/3
+
+    Best step to remove: repair -> triage, which makes the expected cost finite
+    """)
+  expect report == expected("removal_avoids_a_trap.txt")
+}
+
+test "a removal that would cost more isn't advised" with scenarios {
+  report = Desk("repair 10, review 5, [solved 0], [refunded 200]", [
+    "repair solved",
+    "repair review repair solved",
+    "repair review refunded",
+  ]).output()
+  expect_excerpt(report, """
+      review -> repair  -29.17  -175/6
+
+    No rework step can be removed at a saving.
+    """)
+  expect report == expected("removal_costs_more.txt")
+}
+
 // The warnings in the opening lines
 
 // Of 100 tickets, one is reopened and one is abandoned. `closing` ends the 99 that get solved.

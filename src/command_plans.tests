@@ -61,6 +61,20 @@ test "a plan's cuts each take a share of today's chance" with scenarios {
   expect priced == expected("plan_with_several_cuts.txt")
 }
 
+test "a tiny change is never rounded to nothing, or to a certainty" with scenarios {
+  desk = Desk("repair 30, review 10, [solved 0], [abandoned 0]", ["repair review solved"])
+    .with_plans("slip,repair,review,0.001%,abandoned,\ndearer,review,,,,10.001")
+  report = desk.output("--plans plans.csv stages.csv", input: desk.tickets)
+  expect_excerpt(report, """
+      repair -> review     >99.99%  99999/100000
+      repair -> abandoned   <0.01%  1/100000
+    ...
+      slip     <0.01  1/10000
+      dearer  >-0.01  -1/1000
+    """)
+  expect report == expected("plans_with_tiny_changes.txt")
+}
+
 // Traps
 
 test "a plan can make a trap, cost more or change nothing" with scenarios {

@@ -1,4 +1,4 @@
-// The example, the command line and the exit codes. What the command prints for other inputs is
+// The example, the command line and reading the files. What the command prints for other inputs is
 // tested in command_forecast.tests, command_plans.tests and command_backlog.tests.
 import server/scenarios { CommandResult, run_command, start_command }
 import ./desks { Desk }
@@ -68,7 +68,44 @@ test "a reader that goes away ends the tool with 141" with scenarios {
   })
 }
 
-// Mistakes in the files
+// Reading the files
+
+test "a spreadsheet's export is read, whatever its columns' order, case and quoting"
+    with scenarios {
+  stage_rows = [
+    "\u{feff}Cost,Note,Stage,KIND",
+    ` 12.50 ,"a ""quick"" fix",repair,Work`,
+    ",,,",
+    `0.125,, "on hold, parts" ,WORK`,
+    ".5,,solved,Ending",
+    "",
+  ]
+  ticket_rows = [
+    "When,Stage,Ticket",
+    "Mon,repair,A-1",
+    "Mon,repair,a-1",
+    "",
+    `Tue,"on hold, parts",A-1`,
+    "Tue,solved,a-1",
+    "Wed, repair ,A-1",
+    "Thu,solved,A-1",
+  ]
+  desk = Desk {
+    stages: stage_rows.join("\r\n").into_bytes(),
+    tickets: ticket_rows.join("\r\n").into_bytes(),
+    plans: [],
+  }
+
+  expect desk.output() == desks.expected("spreadsheet_export.txt")
+}
+
+test "a ticket that goes on after an ending is refused at that row" with scenarios {
+  rows = "ticket,stage\nT1,repair\nT1,solved\nT2,repair\nT1,repair\n"
+  desk = Desk { ..Desk("repair 30, [solved 0]", []), tickets: rows.bytes }
+  message = "ticket \"T1\" goes on after \"solved\", but an ending is never left"
+  expect desk.run("stages.csv tickets.csv")
+    == CommandResult { exit_code: 1, stderr: "endup: tickets.csv:5: {message}\n" }
+}
 
 test "a mistake in an input is located, and nothing is printed" with scenarios {
   expect example().run("tickets.csv stages.csv") == CommandResult {
