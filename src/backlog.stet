@@ -3,7 +3,7 @@ import big { Integer }
 import ./chain { Chain }
 import ./forecast { Solution, can_visit }
 import ./fraction { Fraction }
-import ./histories { Queue }
+import ./histories { Tally }
 import ./outcomes { is_in_trap }
 
 // The figures leave out the tickets with no forecast, which are at stages with no onward route.
@@ -40,7 +40,7 @@ spec fn add_up_to(fractions: [Fraction], total: Int) -> Bool {
     and fractions.sum(each => each.numerator.value()) == total * whole
 }
 
-pub fn Backlog.new(today: Solution, queues: [Queue]) -> Backlog {
+pub fn Backlog.new(today: Solution, queues: [Tally]) -> Backlog {
   claim if place(today.chain, queues) returns placed {
     result.follows_from(today, placed.0) and result.no_forecast == placed.1
   }
@@ -89,7 +89,7 @@ proof fn numerators_scale(fractions: [Fraction], scaled: [Fraction], count: Int)
 }
 
 // Counts the tickets in the queues whose names the chain has at `position`, or doesn't have.
-spec fn count_queued(chain: Chain, queues: [Queue], position: Int?) -> Int {
+spec fn count_queued(chain: Chain, queues: [Tally], position: Int?) -> Int {
   queues.sum(queue => {
     is_there = match position {
       some(at) => chain.process.stages.find_where(stage => stage.name == queue.name) == at
@@ -102,7 +102,7 @@ spec fn count_queued(chain: Chain, queues: [Queue], position: Int?) -> Int {
 
 // Returns how many tickets are at each stage of the chain, and how many at stages that it leaves
 // out.
-fn place(chain: Chain, queues: [Queue]) -> (List<Size>, Size) {
+fn place(chain: Chain, queues: [Tally]) -> (List<Size>, Size) {
   claim result.0.size == chain.size()
   claim every stage, count in result.0 { count == count_queued(chain, queues, stage) }
   claim result.1 == count_queued(chain, queues, none)

@@ -16,18 +16,15 @@ pub type History = List<Size> where it.size > 0
 pub data Records {
   process: Process,
   histories: List<History>,
-  ticket_count: Size,  // including the tickets that start at a stage that's left out
-  unvisited: List<Text>,
-  no_onward_route: List<LeftOut>,
-  unreached: List<Text>,    // the endings that are in no history
-  unfinished: List<Queue>,  // in the stages' order, including the stages that are left out
+  ticket_count: Size,            // including the tickets that start at a stage that's left out
+  unvisited: List<Text>,         // the work stages that are in no history
+  no_onward_route: List<Tally>,  // each with the tickets that visited it
+  unreached: List<Text>,         // the endings that are in no history
+  unfinished: List<Tally>,       // by the stage of their last row, even if that's left out
 }
 
-// A stage, and how many tickets visited it.
-pub data LeftOut { name: Text, tickets: Size }
-
-// A work stage, and how many tickets have their last row there.
-pub data Queue { name: Text, tickets: Size }
+// A stage's name, and a number of tickets.
+pub data Tally { name: Text, tickets: Size }
 
 // Returns how many tickets have reached an ending.
 pub fn Records.finished(self) -> Int { @ticket_count - @unfinished.sum(queue => queue.tickets) }
@@ -100,14 +97,14 @@ fn Records.new(listed: Process, take histories: List<History>) -> Records {
 
   // A stage with no onward route is on no loop, so each visit to it is by another ticket.
   visits = count_visits(listed.stages.size, histories)
-  var unvisited = List<Text>(), no_onward_route = List<LeftOut>(), unreached = List<Text>()
+  var unvisited = List<Text>(), no_onward_route = List<Tally>(), unreached = List<Text>()
   for position, stage in listed.stages {
     if stage.kind is :ending and visits[position] == 0 { unreached.push(stage.name) }
     if has_route[position] { continue }
     if visits[position] == 0 {
       unvisited.push(stage.name)
     } else {
-      no_onward_route.push(LeftOut { name: stage.name, tickets: visits[position] })
+      no_onward_route.push(Tally { name: stage.name, tickets: visits[position] })
     }
   }
 
@@ -149,7 +146,7 @@ spec fn count_unfinished(stages: [Stage], histories: [History], count: Int) -> I
 }
 
 // Of the first `count` stages, just the work stages where tickets stopped have a queue, in order.
-spec fn are_the_queues(queues: [Queue], stages: [Stage], histories: [History], count: Int) -> Bool {
+spec fn are_the_queues(queues: [Tally], stages: [Stage], histories: [History], count: Int) -> Bool {
   decreases max(count, 0)
 
   stage = stages.get(count - 1) else return queues.is_empty()
@@ -164,7 +161,7 @@ spec fn are_the_queues(queues: [Queue], stages: [Stage], histories: [History], c
     and are_the_queues(queues[..queues.size - 1], stages, histories, count - 1)
 }
 
-fn find_queues(stages: [Stage], histories: [History]) -> List<Queue> {
+fn find_queues(stages: [Stage], histories: [History]) -> List<Tally> {
   claim are_the_queues(result, stages, histories, stages.size)
   claim result.sum(queue => queue.tickets) == count_unfinished(stages, histories, stages.size)
 
@@ -176,13 +173,13 @@ fn find_queues(stages: [Stage], histories: [History]) -> List<Queue> {
     stops[history[history.size - 1]] += 1
   }
 
-  var queues = List<Queue>()
+  var queues = List<Tally>()
   for position, stage in stages {
     invariant are_the_queues(queues, stages, histories, position)
     invariant queues.sum(queue => queue.tickets) == count_unfinished(stages, histories, position)
 
     if stage.kind is :work and stops[position] > 0 {
-      queues.push(Queue { name: stage.name, tickets: stops[position] })
+      queues.push(Tally { name: stage.name, tickets: stops[position] })
     }
   }
 

@@ -25,7 +25,7 @@ test "a stage with no onward route is cut off, and its tickets are still counted
   records = read_rows("a,triage\na,legal\nb,legal\nc,triage\nc,solved\n")
   expect records.process.stages.map(stage => stage.name) == ["triage", "solved", "abandoned"]
   expect records.histories == [[0], [0, 1]]
-  expect records.no_onward_route == [LeftOut { name: "legal", tickets: 2 }]
+  expect records.no_onward_route == [Tally { name: "legal", tickets: 2 }]
   expect records.unvisited.is_empty()
   expect (records.ticket_count, records.finished()) == (3, 1)
 }
@@ -33,13 +33,13 @@ test "a stage with no onward route is cut off, and its tickets are still counted
 test "each unfinished ticket is queued at its last row, in the stages' order" {
   records = read_rows("a,triage\nb,legal\nc,triage\nd,legal\nb,triage\nc,solved\ne,abandoned\n")
   expect records.unfinished
-    == [Queue { name: "legal", tickets: 1 }, Queue { name: "triage", tickets: 2 }]
+    == [Tally { name: "legal", tickets: 1 }, Tally { name: "triage", tickets: 2 }]
   expect read_rows("a,triage\na,solved\n").unfinished.is_empty()
 }
 
 test "a ticket whose history is cut short is still queued where it really is" {
   records = read_rows("a,triage\na,legal\nb,legal\nc,triage\nc,solved\n")
-  expect records.unfinished == [Queue { name: "legal", tickets: 2 }]
+  expect records.unfinished == [Tally { name: "legal", tickets: 2 }]
 }
 
 test "some ticket has to have an onward route" {

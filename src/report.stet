@@ -7,7 +7,7 @@ import ./backlog { Backlog }
 import ./chain { Chain }
 import ./forecast { Forecast, Solution }
 import ./fraction { Fraction }
-import ./histories { Queue, Records }
+import ./histories { Records, Tally }
 import ./outcomes { Outcomes }
 import ./plan { Plan }
 import ./rework
@@ -226,7 +226,7 @@ fn change_rows(plan: Plan, today: Chain, changed: Chain) -> List<Row> {
   rows
 }
 
-fn describe_backlog(today: Solution, queues: [Queue]) -> Text {
+fn describe_backlog(today: Solution, queues: [Tally]) -> Text {
   if queues.is_empty() { return line("No tickets are unfinished.") }
 
   expected = Backlog(today, queues)
