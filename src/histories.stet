@@ -5,6 +5,8 @@ import ./chain { Chain, was_seen }
 import ./onward { has_onward_route, is_on_a_loop }
 import ./outcomes { is_in_trap }
 import ./process { Process, Stage }
+import ./queues { are_the_queues, count_unfinished, find_queues }
+import ./renumbering { without_unvisited }
 import ./routes
 import ./sheet { Problem }
 
@@ -133,59 +135,6 @@ fn Records.new(listed: Process, take histories: List<History>) -> Records {
   }
 }
 
-spec fn count_stopped(histories: [History], stage: Int) -> Int {
-  histories.count(history => history[history.size - 1] == stage)
-}
-
-// Counts the tickets whose last row is at a work stage, among the first `count` stages.
-spec fn count_unfinished(stages: [Stage], histories: [History], count: Int) -> Int {
-  histories.count(history => {
-    last = history[history.size - 1]
-    last < count and stages.get(last) is some(stage) and stage.kind is :work
-  })
-}
-
-// Of the first `count` stages, just the work stages where tickets stopped have a queue, in order.
-spec fn are_the_queues(queues: [Tally], stages: [Stage], histories: [History], count: Int) -> Bool {
-  decreases max(count, 0)
-
-  stage = stages.get(count - 1) else return queues.is_empty()
-  tickets = count_stopped(histories, count - 1)
-  if stage.kind is :ending or tickets == 0 {
-    return are_the_queues(queues, stages, histories, count - 1)
-  }
-
-  queues.last() is some(queue)
-    and queue.name == stage.name
-    and queue.tickets == tickets
-    and are_the_queues(queues[..queues.size - 1], stages, histories, count - 1)
-}
-
-fn find_queues(stages: [Stage], histories: [History]) -> List<Tally> {
-  claim are_the_queues(result, stages, histories, stages.size)
-  claim result.sum(queue => queue.tickets) == count_unfinished(stages, histories, stages.size)
-
-  var stops = List<Size>.filled(stages.size, 0)
-  for done, history in histories {
-    invariant stops.size == stages.size
-      and every stage, count in stops { count == count_stopped(histories[..done], stage) }
-
-    stops[history[history.size - 1]] += 1
-  }
-
-  var queues = List<Tally>()
-  for position, stage in stages {
-    invariant are_the_queues(queues, stages, histories, position)
-    invariant queues.sum(queue => queue.tickets) == count_unfinished(stages, histories, position)
-
-    if stage.kind is :work and stops[position] > 0 {
-      queues.push(Tally { name: stage.name, tickets: stops[position] })
-    }
-  }
-
-  queues
-}
-
 data Row { ticket: Text, stage: Size }
 
 // The rows that have been read so far, grouped by ticket.
@@ -256,25 +205,19 @@ fn reopened(ticket: Str, ending: Stage) -> Text {
   "ticket \"{ticket}\" goes on after \"{ending.name}\", but an ending is never left"
 }
 
-spec fn are_distinct(stages: [Stage]) -> Bool {
-  every later in 0..stages.size {
-    every earlier in 0..later { stages[earlier].name != stages[later].name }
-  }
-}
-
-spec fn was_visited(histories: [History], stage: Int) -> Bool {
+pub spec fn was_visited(histories: [History], stage: Int) -> Bool {
   any history in histories {
     any visit in history { visit == stage }
   }
 }
 
-spec fn was_left(histories: [History], stage: Int) -> Bool {
+pub spec fn was_left(histories: [History], stage: Int) -> Bool {
   any history in histories {
     any step in 1..history.size { history[step - 1] == stage }
   }
 }
 
-fn count_visits(stage_count: Size, histories: [History]) -> List<Size> {
+pub fn count_visits(stage_count: Size, histories: [History]) -> List<Size> {
   claim result.size == stage_count
   claim every stage, count in result { (count > 0) == was_visited(histories, stage) }
 
@@ -284,84 +227,4 @@ fn count_visits(stage_count: Size, histories: [History]) -> List<Size> {
   }
 
   visits
-}
-
-spec fn kept_stages(listed: [Stage], histories: [History]) -> [Stage] {
-  last = listed.last() else return []
-  earlier = kept_stages(listed[..listed.size - 1], histories)
-  if last.kind is :ending or was_visited(histories, listed.size - 1) {
-    earlier + [last]
-  } else {
-    earlier
-  }
-}
-
-fn without_unvisited(listed: Process, take histories: List<History>) -> (Process, List<History>) {
-  // Each visit is still to the same stage, at the same cost, and no stage is split in two.
-  claim result.0.cost_scale == listed.cost_scale
-  claim if are_distinct(listed.stages) { are_distinct(result.0.stages) }
-  claim result.1.size == (old histories).size
-  claim every ticket, before in old histories {
-    result.1[ticket].size == before.size and every visit, stage in before {
-      result.0.stages[result.1[ticket][visit]] == listed.stages[stage]
-    }
-  }
-
-  // Just the unvisited work stages go. The rest keep their order, which decides what's rework.
-  claim result.0.stages == kept_stages(listed.stages, old histories)
-
-  // A stage that some ticket left still is.
-  claim if every stage, listing in listed.stages {
-    if listing.kind is :work and was_visited(old histories, stage) {
-      was_left(old histories, stage)
-    }
-  } {
-    every stage, listing in result.0.stages { listing.kind is :ending or was_left(result.1, stage) }
-  }
-
-  visits = count_visits(listed.stages.size, histories)
-  var stages = List<Stage>(), new_positions = List<Size?>()
-  for position, stage in listed.stages {
-    invariant new_positions.size == position
-    invariant every before, after in new_positions {
-      if after is some(at) { at < stages.size and stages[at] == listed.stages[before] }
-    }
-
-    invariant every at, kept in stages {
-      kept.kind is :ending
-        or any before in 0..position { new_positions[before] == at and visits[before] > 0 }
-    }
-
-    invariant if are_distinct(listed.stages) {
-      are_distinct(stages) and every kept in stages {
-        every later in position..listed.stages.size { kept.name != listed.stages[later].name }
-      }
-    }
-
-    if visits[position] > 0 or stage.kind is :ending {
-      new_positions.push(stages.size)
-      stages.push(stage)
-    } else {
-      new_positions.push(none)
-    }
-  }
-
-  for edit history in histories { renumber(edit history, new_positions) }
-  prove every before, after in new_positions {
-    if after is some(at) and was_left(old histories, before) { was_left(histories, at) }
-  }
-
-  (Process { ..listed, stages }, histories)
-}
-
-spec fn is_renumbered(before: [Size], after: [Size], new_positions: [Size?]) -> Bool {
-  after.size == before.size and every visit, stage in before {
-    stage < new_positions.size and new_positions[stage] == after[visit]
-  }
-}
-
-fn renumber(edit history: [Size], new_positions: [Size?]) {
-  claim is_renumbered(old history, history, new_positions)
-
-  for edit stage in history { stage = new_positions[stage] else panic("it was visited") }
 }
