@@ -5,10 +5,10 @@ import cli
 import io
 import system
 import ./chain { Chain }
-import ./histories { Records }
 import ./plan { Plan }
 import ./plan_file
 import ./process
+import ./records { Records }
 import ./report
 import ./sheet { Problem }
 
@@ -40,7 +40,7 @@ fn read_records(options: Options) -> Records {
   }
 
   contents = io.reader_or_stdin(options.histories?.path()).read_all()
-  histories.read(contents, listed) catch problem {
+  Records.read(contents, listed) catch problem {
     fail locate(problem, options.histories?.text() else "standard input")
   }
 }

@@ -1,8 +1,8 @@
 // Reads a plans file, and checks each of its rows against today's process.
 import ./chain { Chain }
-import ./histories { Records }
 import ./plan { Cut, Plan }
 import ./process { Amount }
+import ./records { Records }
 import ./sheet { Problem }
 
 const columns: [Str; 6] = ["plan", "stage", "next", "cut", "instead", "cost"]

@@ -7,9 +7,10 @@ import ./backlog { Backlog }
 import ./chain { Chain }
 import ./forecast { Forecast, Solution }
 import ./fraction { Fraction }
-import ./histories { Records, Tally }
+import ./histories { Tally }
 import ./outcomes { Outcomes }
 import ./plan { Plan }
+import ./records { Records }
 import ./rework
 import ./savings { Saving, Verdict }
 

@@ -380,7 +380,7 @@ fn read_records(listed: [Listed], visits: [model.Visit]) -> Records {
   }
 
   rows = visits.map(visit => "{visit.ticket},s{visit.stage}\n").join("")
-  histories.read("ticket,stage\n{rows}", process.read(stages_file))
+  Records.read("ticket,stage\n{rows}", process.read(stages_file))
 }
 
 fn write_plans(changes: [model.Change]) -> Text? {

@@ -1,7 +1,7 @@
 // Short ways for tests to describe a process.
 import ./chain { Chain }
-import ./histories { Records }
 import ./process
+import ./records { Records }
 
 // Each stage is one letter. Work stages a to e cost 1 to 5, and the endings Y and Z cost 0 and 10.
 const stages = """
@@ -24,7 +24,7 @@ pub fn records_of(words: Str) -> Records {
     for letter in word.chars { rows.add("{ticket},{letter}\n") }
   }
 
-  histories.read(rows, process.read(stages))
+  Records.read(rows, process.read(stages))
 }
 
 pub fn chain_of(words: Str) -> Chain {

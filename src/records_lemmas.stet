@@ -1,5 +1,5 @@
 // What holds once the stages with no onward route are gone.
-part of histories
+part of records
 
 // If every work stage was left, a trap has a move, and wherever that goes leads back.
 proof fn a_trap_is_a_loop(process: Process, histories: [History]) {
