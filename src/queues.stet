@@ -1,5 +1,4 @@
-// Where the unfinished tickets are now. A work stage's queue is the tickets whose last row is
-// there.
+// A work stage's queue is the unfinished tickets whose last row is there.
 import ./histories { History, Tally }
 import ./process { Stage }
 

@@ -6,14 +6,15 @@ import ./chain { Chain, was_seen }
 import ./histories { History, Tally, count_visits, was_left, was_visited }
 import ./onward { has_onward_route, is_on_a_loop }
 import ./outcomes { is_in_trap }
-import ./process { Process, Stage }
+import ./process { Kind, Process, Stage }
 import ./queues { are_the_queues, count_unfinished, find_queues }
 import ./renumbering { without_unvisited }
 import ./routes
 import ./sheet { Problem }
 
 // `process` and `histories` leave out the work stages that no ticket visited, and those with no
-// onward route, since nothing is known about what follows them.
+// onward route, since nothing is known about what follows them. The other lists are in the
+// stages' order.
 pub data Records {
   process: Process,
   histories: List<History>,
@@ -37,7 +38,7 @@ pub fn Records.read(contents: [u8], listed: Process) -> Records {
   records
 }
 
-// Returns those among the first `count` stages.
+// Of the first `count` stages, returns the names of the visited ones that have no onward route.
 spec fn names_without_a_route(chain: Chain, histories: [History], count: Int) -> [Text] {
   last = chain.process.stages.get(count - 1) else return []
   earlier = names_without_a_route(chain, histories, count - 1)
@@ -48,7 +49,7 @@ spec fn names_without_a_route(chain: Chain, histories: [History], count: Int) ->
   }
 }
 
-// Returns those among the first `count` stages.
+// Of the first `count` stages, returns the names of the endings that are in no history.
 spec fn names_never_reached(stages: [Stage], histories: [History], count: Int) -> [Text] {
   last = stages.get(count - 1) else return []
   earlier = names_never_reached(stages, histories, count - 1)
@@ -56,6 +57,12 @@ spec fn names_never_reached(stages: [Stage], histories: [History], count: Int) -
     earlier + [last.name]
   } else {
     earlier
+  }
+}
+
+spec fn has_only_loops_as_traps(chain: Chain) -> Bool {
+  every stage in 0..chain.size() {
+    if is_in_trap(chain, stage) { is_on_a_loop(chain, stage) }
   }
 }
 
@@ -71,9 +78,7 @@ fn Records.new(listed: Process, take histories: List<History>) -> Records {
 
   // Where an unfinished history stops is never by itself a trap.
   claim if Chain.observe(result.process, result.histories) returns kept {
-    every stage in 0..kept.size() {
-      if is_in_trap(kept, stage) { is_on_a_loop(kept, stage) }
-    }
+    has_only_loops_as_traps(kept)
   }
 
   // The queues are those of the whole histories. They hold each unfinished ticket, and no other.
@@ -82,22 +87,54 @@ fn Records.new(listed: Process, take histories: List<History>) -> Records {
   claim result.unfinished.sum(queue => queue.tickets)
     == count_unfinished(listed.stages, old histories, listed.stages.size)
 
+  // These are counted from the whole histories, since a cut one may stop at an earlier stage.
   ticket_count = histories.size
-  unfinished = find_queues(listed.stages, histories)  // A cut history may stop at an earlier stage.
-  has_route = onward.find_routes(listed, histories)
-
-  // A stage with no onward route is on no loop, so each visit to it is by another ticket.
+  unfinished = find_queues(listed.stages, histories)
   visits = count_visits(listed.stages.size, histories)
-  var unvisited = List<Text>(), no_onward_route = List<Tally>(), unreached = List<Text>()
-  for position, stage in listed.stages {
-    if stage.kind is :ending and visits[position] == 0 { unreached.push(stage.name) }
-    if has_route[position] { continue }
-    if visits[position] == 0 {
-      unvisited.push(stage.name)
-    } else {
-      no_onward_route.push(Tally { name: stage.name, tickets: visits[position] })
+
+  has_route = onward.find_routes(listed, histories)
+  (process, kept) = keep_onward_routes(listed, histories, has_route)
+  Records {
+    process,
+    histories: kept,
+    ticket_count,
+    unvisited: find_unvisited(listed.stages, visits, :work),
+    no_onward_route: find_without_a_route(listed.stages, visits, has_route),
+    unreached: find_unvisited(listed.stages, visits, :ending),
+    unfinished,
+  }
+}
+
+fn find_unvisited(stages: [Stage], visits: [Size], kind: Kind) -> List<Text> {
+  var names = List<Text>()
+  for position, stage in stages {
+    if stage.kind == kind and visits[position] == 0 { names.push(stage.name) }
+  }
+
+  names
+}
+
+// A stage with no onward route is on no loop, so each visit to it is by another ticket.
+fn find_without_a_route(stages: [Stage], visits: [Size], has_route: [Bool]) -> List<Tally> {
+  var tallies = List<Tally>()
+  for position, stage in stages {
+    if visits[position] > 0 and not has_route[position] {
+      tallies.push(Tally { name: stage.name, tickets: visits[position] })
     }
   }
+
+  tallies
+}
+
+// Returns the process and the histories with just the stages that have an onward route.
+fn keep_onward_routes(
+  listed: Process,
+  take histories: List<History>,
+  has_route: [Bool],
+) -> (Process, List<History>) {
+  proved require onward.is_one_move_back(listed, histories, has_route, has_route)
+  proved require every history in histories { onward.never_regains_a_route(history, has_route) }
+  claim if Chain.observe(result.0, result.1) returns kept { has_only_loops_as_traps(kept) }
 
   cut = onward.cut_off(histories, has_route)
   prove every stage, listing in listed.stages {
@@ -113,13 +150,5 @@ fn Records.new(listed: Process, take histories: List<History>) -> Records {
 
   (process, kept) = without_unvisited(listed, cut)
   proof a_trap_is_a_loop(process, kept)
-  Records {
-    process,
-    histories: kept,
-    ticket_count,
-    unvisited,
-    no_onward_route,
-    unreached,
-    unfinished,
-  }
+  (process, kept)
 }

@@ -11,11 +11,7 @@ proof fn a_trap_is_a_loop(process: Process, histories: [History]) {
     every stage in history { stage < process.stages.size }
   }
 
-  claim if Chain.observe(process, histories) returns observed {
-    every stage in 0..observed.size() {
-      if is_in_trap(observed, stage) { is_on_a_loop(observed, stage) }
-    }
-  }
+  claim if Chain.observe(process, histories) returns observed { has_only_loops_as_traps(observed) }
 
   if Chain.observe(process, histories) returns observed {
     prove every stage in 0..observed.size() {
