@@ -167,10 +167,10 @@ fn describe_rework(solution: Solution) -> List<Text> {
   advice = rework.advise(solution, steps)
     else return [listing, line("No rework step can be removed at a saving.")]
 
-  best = move_name(solution.chain, advice.best.step.from, advice.best.step.to)
+  best = move_name(solution.chain, steps[advice.best.at].from, steps[advice.best.at].to)
   var verdict = line("Best step to remove: {best}, {describe_gain(advice.best.saving, scope)}")
-  for tie in advice.ties {
-    verdict += line("Tied with: {move_name(solution.chain, tie.from, tie.to)}")
+  for tie in advice.best.ties {
+    verdict += line("Tied with: {move_name(solution.chain, steps[tie].from, steps[tie].to)}")
   }
 
   rows_after = chance_rows(solution, advice.after) + cost_rows(advice.after)

@@ -11,28 +11,22 @@ import ./forecast { Forecast, Solution, Trial }
 import ./fraction { Fraction }
 import ./outcomes { is_in_trap }
 import ./routes { leads, share_a_loop }
-import ./savings { Saving, Verdict }
+import ./savings { Best, Saving, Verdict }
 
 pub data Step { from: Size, to: Size, removal: Verdict }
 
-// The best step to remove, and what a new ticket could expect without it. `ties` has the other
-// steps that would save as much.
-pub data Advice { best: Choice, after: Forecast, ties: List<Step> }
-
-pub data Choice { step: Step, saving: Saving }
+// Which of the steps is best to remove, and what a new ticket could expect without it.
+pub data Advice { best: Best, after: Forecast }
 
 // Returns none if no removal saves anything.
 pub fn advise(solution: Solution, steps: [Step]) -> Advice? {
-  claim match result {
-    some(advice) => advice.best.is_best_of(steps)
-    none => save_nothing(steps)
-  }
+  claim savings.is_the_right_choice(result?.best, steps.map(step => step.removal))
 
   // What's shown without the step is for the chain that lacks just that move. It saves what was
   // promised, and traps no more tickets.
   claim if result is some(advice) {
-    any changed: Solution {
-      changed.chain.lacks_only(solution.chain, advice.best.step.from, advice.best.step.to)
+    steps.get(advice.best.at) is some(step) and any changed: Solution {
+      changed.chain.lacks_only(solution.chain, step.from, step.to)
         and changed.outcomes == solution.outcomes
         and changed.gives(advice.after)
         and advice.after.flow.starts == solution.chain.starts
@@ -44,12 +38,12 @@ pub fn advise(solution: Solution, steps: [Step]) -> Advice? {
       and advice.best.saving.is_between(today, advice.after)
   }
 
-  found = try savings.find_best(steps.map(step => step.removal))
-  best = Choice { step: steps[found.at], saving: found.saving }
+  best = try savings.find_best(steps.map(step => step.removal))
+  removed = steps[best.at]
 
   // Solving the changed chain from scratch also checks the formula that the saving came from.
   before = solution.for_new_ticket()
-  changed = forecast.solve(solution.chain.without_move(best.step.from, best.step.to))
+  changed = forecast.solve(solution.chain.without_move(removed.from, removed.to))
   after = changed.for_new_ticket()
   if changed.outcomes != solution.outcomes or after.trap_chance.compare(before.trap_chance) > 0 {
     panic("a removal with a saving traps no more tickets")
@@ -62,18 +56,7 @@ pub fn advise(solution: Solution, steps: [Step]) -> Advice? {
     after.spent_outside_traps,
   )
 
-  Advice { best, after, ties: found.ties.map(at => steps[at]) }
-}
-
-pub spec fn Choice.is_best_of(self, steps: [Step]) -> Bool {
-  @saving.is_positive()
-    and steps.has(@step)
-    and @step.removal == :saves(@saving)
-    and every step in steps { step.removal.saves_at_most(@saving) }
-}
-
-pub spec fn save_nothing(steps: [Step]) -> Bool {
-  every step in steps { step.removal.saves_nothing() }
+  Advice { best, after }
 }
 
 // A move on a loop is rework if the ticket then can't get off the loop without visiting the stage

@@ -65,12 +65,16 @@ pub spec fn Best.is_best_of(self, verdicts: [Verdict]) -> Bool {
     and every verdict in verdicts { verdict.saves_at_most(@saving) }
 }
 
-// Returns none if no change saves anything.
-pub fn find_best(verdicts: [Verdict]) -> Best? {
-  claim match result {
+// `choice` is the best of the verdicts, or none if no change saves anything.
+pub spec fn is_the_right_choice(choice: Best?, verdicts: [Verdict]) -> Bool {
+  match choice {
     some(best) => best.is_best_of(verdicts)
     none => every verdict in verdicts { verdict.saves_nothing() }
   }
+}
+
+pub fn find_best(verdicts: [Verdict]) -> Best? {
+  claim is_the_right_choice(result, verdicts)
 
   var best: Best? = none
   for at, verdict in verdicts {
