@@ -2,7 +2,7 @@
 // fraction can be too long to take in.
 import printf
 import unicode
-import ./appraisal { Shift }
+import ./appraisal { Appraisal, Shift }
 import ./backlog { Backlog }
 import ./chain { Chain }
 import ./forecast { Forecast, Solution }
@@ -11,8 +11,8 @@ import ./histories { Tally }
 import ./outcomes { Outcomes }
 import ./plan { Plan }
 import ./records { Records }
-import ./rework
-import ./savings { Saving, Verdict }
+import ./rework { Step }
+import ./savings { Best, Verdict }
 
 type Row = List<Text>
 
@@ -162,46 +162,65 @@ fn describe_rework(solution: Solution) -> List<Text> {
   steps = rework.find_steps(solution)
   if steps.is_empty() { return [line("There are no rework steps{scope}.")] }
 
-  rows = steps.map(step => verdict_row(move_name(solution.chain, step.from, step.to), step.removal))
+  rows = steps.map(step => verdict_row(step_name(solution, step), step.removal))
   listing = section("Saving per new ticket{scope}, if one rework step is removed", rows)
   advice = rework.advise(solution, steps)
     else return [listing, line("No rework step can be removed at a saving.")]
 
-  best = move_name(solution.chain, steps[advice.best.at].from, steps[advice.best.at].to)
-  var verdict = line("Best step to remove: {best}, {describe_gain(advice.best.saving, scope)}")
-  for tie in advice.best.ties {
-    verdict += line("Tied with: {move_name(solution.chain, steps[tie].from, steps[tie].to)}")
-  }
-
   rows_after = chance_rows(solution, advice.after) + cost_rows(advice.after)
-  [listing, verdict, section("For a new ticket, without {best}", rows_after)]
+  [
+    listing,
+    describe_best("Best step to remove", advice.best, scope, at => step_name(solution, steps[at])),
+    section("For a new ticket, without {step_name(solution, steps[advice.best.at])}", rows_after),
+  ]
+}
+
+fn step_name(solution: Solution, step: Step) -> Text {
+  move_name(solution.chain, step.from, step.to)
+}
+
+// What the report needs of an appraisal. Keeping each plan's solved process would fill the memory.
+data PricedPlan { name: Text, sections: List<Text>, verdict: Verdict, shifts: List<Shift> }
+
+fn price_plan(today: Solution, plan: Plan) -> PricedPlan {
+  Appraisal { changed, after, verdict, shifts } = appraisal.appraise(plan, today)
+  sections: List<Text> = [
+    section("Plan {plan.name}", change_rows(plan, today.chain, changed.chain)),
+    describe_traps(changed.chain, changed.outcomes),
+    section("For a new ticket, with plan {plan.name}", forecast_rows(changed, after)),
+  ]
+  PricedPlan { name: plan.name, sections, verdict, shifts }
 }
 
 fn describe_plans(today: Solution, plans: [Plan]) -> List<Text> {
-  var sections = List<Text>(), rows = List<Row>(), verdicts = List<Verdict>()
-  var shifts = List<List<Shift>>()
-  for plan in plans {
-    priced = appraisal.appraise(plan, today)
-    changed = priced.changed
-    sections.push(section("Plan {plan.name}", change_rows(plan, today.chain, changed.chain)))
-    sections.push(describe_traps(changed.chain, changed.outcomes))
-    heading = "For a new ticket, with plan {plan.name}"
-    sections.push(section(heading, forecast_rows(changed, priced.after)))
-    rows.push(verdict_row(plan.name, priced.verdict))
-    verdicts.push(priced.verdict)
-    shifts.push(priced.shifts)
-  }
-
   scope = scope_of_savings(today)
+  priced = plans.map(plan => price_plan(today, plan))
+  var sections = priced.flat_map(plan => plan.sections)
+  rows = priced.map(plan => verdict_row(plan.name, plan.verdict))
   sections.push(section("Saving per new ticket{scope}, by plan", rows))
-  best = savings.find_best(verdicts) else return sections + [line("No plan gives a saving.")]
-  var advice = line("Best plan: {plans[best.at].name}, {describe_gain(best.saving, scope)}")
-  for tie in best.ties { advice += line("Tied with: {plans[tie].name}") }
-  sections + [advice, describe_shifts(today.chain, plans[best.at], shifts[best.at])]
+  best = savings.find_best(priced.map(plan => plan.verdict))
+    else return sections + [line("No plan gives a saving.")]
+
+  sections.push(describe_best("Best plan", best, scope, at => priced[at].name))
+  sections.push(describe_shifts(today.chain, priced[best.at]))
+  sections
 }
 
-fn describe_shifts(chain: Chain, plan: Plan, shifts: [Shift]) -> Text {
-  rows: List<Row> = shifts.map(shift => {
+// Words the winner and its ties. `name` gives the name of the change at a position.
+fn describe_best(title: Str, best: Best, scope: Str, name: fn(Size) -> Text) -> Text {
+  gain = if best.saving.makes_cost_finite {
+    "which makes the expected cost finite"
+  } else {
+    "saving {best.saving.outside_traps.rounded()} per new ticket{scope}"
+  }
+
+  var text = line("{title}: {name(best.at)}, {gain}")
+  for tie in best.ties { text += line("Tied with: {name(tie)}") }
+  text
+}
+
+fn describe_shifts(chain: Chain, plan: PricedPlan) -> Text {
+  rows: List<Row> = plan.shifts.map(shift => {
     ["ends in {chain.name(shift.ending)}", shift.after.percent(), "was {shift.before.percent()}"]
   })
 
@@ -266,11 +285,6 @@ fn budget_rows(expected: Backlog) -> List<Row> {
   if expected.can_be_trapped { part += " outside traps" }
   if amount.sign() > 0 { rows.push(amount_row(part, amount)) }
   rows
-}
-
-fn describe_gain(saving: Saving, scope: Str) -> Text {
-  if saving.makes_cost_finite { return "which makes the expected cost finite" }
-  "saving {saving.outside_traps.rounded()} per new ticket{scope}"
 }
 
 fn verdict_row(name: Str, verdict: Verdict) -> Row {
