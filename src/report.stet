@@ -22,7 +22,7 @@ const not_finite = "not finite"
 pub fn write(records: Records, chain: Chain, plans: [Plan], with_backlog: Bool) -> Text {
   solution = forecast.solve(chain)
   var sections: List<Text> = [
-    describe_tickets(records) + describe_starts(chain),
+    describe_opening(records, chain),
     describe_moves(chain),
     describe_traps(chain, solution.outcomes),
   ]
@@ -42,39 +42,27 @@ pub fn write(records: Records, chain: Chain, plans: [Plan], with_backlog: Bool) 
   sections.filter(text => not text.is_empty()).join("\n")
 }
 
-fn describe_tickets(records: Records) -> Text {
+fn describe_opening(records: Records, chain: Chain) -> Text {
   total = records.ticket_count
   finished = records.finished()
-  var text = "Tickets: {total} ({finished} finished, {total - finished} unfinished)\n"
-  if not records.unvisited.is_empty() {
-    text += line("Never visited, so left out: {records.unvisited.join(", ")}")
-  }
+  without_a_route = records.no_onward_route.map(stage => with_tickets(stage.name, stage.tickets))
+  var text = line("Tickets: {total} ({finished} finished, {total - finished} unfinished)")
+  text += list_line("Never visited, so left out", records.unvisited)
+  text += list_line("No onward route seen, so left out", without_a_route)
+  text += list_line("Never reached, so forecast at 0%", records.unreached)
 
-  if not records.no_onward_route.is_empty() {
-    stages = records.no_onward_route.map(stage => with_tickets(stage.name, stage.tickets))
-    text += line("No onward route seen, so left out: {stages.join(", ")}")
-  }
-
-  if not records.unreached.is_empty() {
-    text += line("Never reached, so forecast at 0%: {records.unreached.join(", ")}")
-  }
-
-  text
-}
-
-// A history that's missing its beginning can't be told from a new ticket, except by where it
-// starts.
-fn describe_starts(chain: Chain) -> Text {
+  // A history that's missing its beginning can't be told from a new ticket, except by where it
+  // starts.
   var starts = List<Text>()
   for stage, tickets in chain.starts {
     if tickets > 0 { starts.push(with_tickets(chain.name(stage), tickets)) }
   }
 
   if starts.size > 1 {
-    line("New tickets start where these did: {starts.join(", ")}")
-  } else {
-    ""
+    text += list_line("New tickets start where these did", starts)
   }
+
+  text
 }
 
 fn with_tickets(name: Str, tickets: Size) -> Text {
@@ -308,6 +296,11 @@ fn move_name(chain: Chain, from: Size, to: Size) -> Text {
 
 // A stage's name comes from a file, so it mustn't be able to control the terminal.
 fn line(text: Str) -> Text { "{printf.replace_control_chars(text)}\n" }
+
+// Returns the items on one line after a label, or nothing if there are none.
+fn list_line(label: Str, items: [Text]) -> Text {
+  if items.is_empty() { "" } else { line("{label}: {items.join(", ")}") }
+}
 
 // Returns a heading above an indented table, or nothing if there are no rows.
 fn section(heading: Str, rows: [Row]) -> Text {
