@@ -101,12 +101,23 @@ fn forecast_rows(solution: Solution, expected: Forecast) -> List<Row> {
 }
 
 fn chance_rows(solution: Solution, expected: Forecast) -> List<Row> {
+  outcome_rows(solution, "ends in", "trapped at", expected.chances, chance_row)
+}
+
+// Returns a row for each ending, and then one for each trap. `figures` has one for each outcome.
+fn outcome_rows(
+  solution: Solution,
+  ending_label: Str,
+  trap_label: Str,
+  figures: [Fraction],
+  row: fn(Str, Fraction) -> Row,
+) -> List<Row> {
+  chain = solution.chain
   var endings = List<Row>(), traps = List<Row>()
   for at, outcome in solution.outcomes.all {
-    chance = expected.chances[at]
     match outcome {
-      :ending(stage) => endings.push(chance_row("ends in {solution.chain.name(stage)}", chance))
-      :trap(first) => traps.push(chance_row("trapped at {solution.chain.name(first)}", chance))
+      :ending(stage) => endings.push(row("{ending_label} {chain.name(stage)}", figures[at]))
+      :trap(first) => traps.push(row("{trap_label} {chain.name(first)}", figures[at]))
     }
   }
 
@@ -238,39 +249,26 @@ fn describe_backlog(today: Solution, queues: [Tally]) -> Text {
   if queues.is_empty() { return line("No tickets are unfinished.") }
 
   expected = Backlog(today, queues)
-  now: List<Row> = queues.map(queue => ["now at {queue.name}", "{queue.tickets}"])
-  section("For the unfinished tickets", now + fate_rows(today, expected) + budget_rows(expected))
-}
-
-fn fate_rows(today: Solution, expected: Backlog) -> List<Row> {
-  var endings = List<Row>(), others = List<Row>()
-  for at, outcome in today.outcomes.all {
-    tickets = expected.tickets[at]
-    match outcome {
-      :ending(stage) => endings.push(amount_row("will end in {today.chain.name(stage)}", tickets))
-      :trap(first) =>
-        others.push(amount_row("will be trapped at {today.chain.name(first)}", tickets))
-    }
-  }
-
+  var rows: List<Row> = queues.map(queue => ["now at {queue.name}", "{queue.tickets}"])
+  rows += outcome_rows(today, "will end in", "will be trapped at", expected.tickets, amount_row)
   if expected.no_forecast > 0 {
-    others.push(["no forecast", "{expected.no_forecast}", "no onward route seen"])
+    rows.push(["no forecast", "{expected.no_forecast}", "no onward route seen"])
   }
 
-  endings + others
+  section("For the unfinished tickets", rows + budget_rows(expected))
 }
 
 // The total is for all the tickets, so the part of it that can be priced never stands in for it.
 fn budget_rows(expected: Backlog) -> List<Row> {
   amount = expected.to_spend_outside_traps
-  if expected.no_forecast == 0 and not expected.can_be_trapped {
-    return [amount_row("still to spend", amount)]
+  (total, part) = match (expected.can_be_trapped, expected.no_forecast > 0) {
+    (false, false) => return [amount_row("still to spend", amount)]
+    (false, true) => ("not known", "to spend on the others")
+    (true, false) => (not_finite, "to spend outside traps")
+    (true, true) => (not_finite, "to spend on the others outside traps")
   }
 
-  total = if expected.can_be_trapped { not_finite } else { "not known" }
-  var rows: List<Row> = [["still to spend", total]], part = "to spend"
-  if expected.no_forecast > 0 { part += " on the others" }
-  if expected.can_be_trapped { part += " outside traps" }
+  var rows: List<Row> = [["still to spend", total]]
   if amount.sign() > 0 { rows.push(amount_row(part, amount)) }
   rows
 }
