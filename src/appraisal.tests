@@ -1,12 +1,11 @@
-import ./chain { Chain }
 import ./plan_file
-import ./samples
+import ./samples { plans_header, records_of }
 
 // Each of `rows` is a row of one plan, without the plan's name.
 fn verdict(words: Str, rows: [Str]) -> Text {
-  records = samples.records_of(words)
-  today = Chain.observe(records.process, records.histories)
-  contents = "plan,stage,next,cut,instead,cost\n" + rows.map(row => "p,{row}\n").join("")
+  records = records_of(words)
+  today = records.to_chain()
+  contents = plans_header + rows.map(row => "p,{row}\n").join("")
   match appraise(plan_file.read(contents, records, today)[0], forecast.solve(today)).verdict {
     :saves(saving) => saving.outside_traps.exact()
       + if saving.makes_cost_finite { ", finite" } else { "" }

@@ -2,7 +2,7 @@ import ./samples { records_of }
 
 fn backlog_of(words: Str) -> Backlog {
   records = records_of(words)
-  Backlog(forecast.solve(Chain.observe(records.process, records.histories)), records.unfinished)
+  Backlog(forecast.solve(records.to_chain()), records.unfinished)
 }
 
 fn Backlog.outcomes(self) -> Text { @tickets.map(each => each.exact()).join(" ") }

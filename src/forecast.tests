@@ -39,5 +39,5 @@ test "only the stages that can reach a trap have no finite cost" {
 test "a trap that costs nothing still has no finite cost" {
   var records = samples.records_of("aa")
   records.process.stages[0].cost = Integer.from_int(0)
-  expect solve(Chain.observe(records.process, records.histories)).from_stage(0).cost() is none
+  expect solve(records.to_chain()).from_stage(0).cost() is none
 }

@@ -53,7 +53,7 @@ fn read_plans(file: cli.File, records: Records, today: Chain) -> List<Plan> {
 
 fn make_report(options: Options) -> Text {
   records = read_records(options)
-  today = Chain.observe(records.process, records.histories)
+  today = records.to_chain()
   plans = if options.plans is some(file) { read_plans(file, records, today) } else { List<Plan>() }
   report.write(records, today, plans, with_backlog: options.backlog)
 }

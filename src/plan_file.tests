@@ -1,12 +1,10 @@
-import ./samples
-
-const header = "plan,stage,next,cut,instead,cost\n"
+import ./samples { plans_header, records_of }
 
 // The moves are a -> b, b -> a and b -> Y. Stage c has no onward route, and no ticket got to d or
 // Z.
 fn read_plans(contents: Str) -> List<Plan> {
-  records = samples.records_of("ababY abc")
-  read(contents, records, Chain.observe(records.process, records.histories))
+  records = records_of("ababY abc")
+  read(contents, records, records.to_chain())
 }
 
 fn summary(contents: Str) -> Text {
@@ -24,12 +22,15 @@ fn summary(contents: Str) -> Text {
 }
 
 fn refusal(rows: Str) -> Text {
-  _ = read_plans(header + rows) catch problem { return "{problem.line else 0}: {problem.message}" }
+  _ = read_plans(plans_header + rows) catch problem {
+    return "{problem.line else 0}: {problem.message}"
+  }
+
   "accepted"
 }
 
 test "rows with the same plan are one plan, wherever they stand" {
-  expect summary(header + "q,b,a,12.5%,Z,\np,b,a,100%,,\nq,Z,,,,0.25\nQ,a,,,,0\np,b,,,,7\n")
+  expect summary(plans_header + "q,b,a,12.5%,Z,\np,b,a,100%,,\nq,Z,,,,0.25\nQ,a,,,,0\np,b,,,,7\n")
     == "q/100: 1>0-1250>3 3=25 p/1: 1>0-100>-1 1=7 Q/1: 0=0"
 }
 

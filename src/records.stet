@@ -28,6 +28,8 @@ pub data Records {
 // Returns how many tickets have reached an ending.
 pub fn Records.finished(self) -> Int { @ticket_count - @unfinished.sum(queue => queue.tickets) }
 
+pub fn Records.to_chain(self) -> Chain { Chain.observe(@process, @histories) }
+
 // `contents` is a histories file.
 pub fn Records.read(contents: [u8], listed: Process) -> Records {
   records = Records(listed, histories.read(contents, listed.stages))

@@ -2,10 +2,10 @@ import random
 import ./model
 import ./plan_file
 import ./process
-import ./samples { records_of }
+import ./samples { plans_header, records_of }
 
 fn report_on(records: Records, plans_file: Str? = none, with_backlog: Bool = false) -> Text {
-  today = Chain.observe(records.process, records.histories)
+  today = records.to_chain()
   plans = if plans_file is some(text) { plan_file.read(text, records, today) } else { List<Plan>() }
   write(records, today, plans, with_backlog)
 }
@@ -240,8 +240,6 @@ fn model_report(words: Str) -> Text {
 
   model.report(stages, visits)
 }
-
-const plans_header = "plan,stage,next,cut,instead,cost\n"
 
 test "a plan's name can't control the terminal" {
   name = "p\u{1b}\t\nq"

@@ -27,7 +27,4 @@ pub fn records_of(words: Str) -> Records {
   Records.read(rows, process.read(stages))
 }
 
-pub fn chain_of(words: Str) -> Chain {
-  records = records_of(words)
-  Chain.observe(records.process, records.histories)
-}
+pub fn chain_of(words: Str) -> Chain { records_of(words).to_chain() }
