@@ -218,27 +218,12 @@ test "a queue's name can't control the terminal" {
 
 // Returns what the model prints for the sample stages.
 fn model_report(words: Str) -> Text {
-  letters = "abcdeYZ"
-  costs = [1, 2, 3, 4, 5, 0, 10]
-  stages = List.filled_by(7, at => {
-    model.Stage {
-      name: letters[at..at + 1],
-      is_ending: at >= 5,
-      cost_in_thousandths: 1000 * costs[at],
-    }
-  })
-
   var visits = List<model.Visit>()
-  for ticket, word in words.words().list() {
-    for letter in word.bytes {
-      visits.push(model.Visit {
-        ticket,
-        stage: letters.find(letter) else panic("not a sample stage"),
-      })
-    }
+  for ticket, history in samples.histories_of(words) {
+    for stage in history { visits.push(model.Visit { ticket, stage }) }
   }
 
-  model.report(stages, visits)
+  model.report(samples.lettered_model_stages(), visits)
 }
 
 test "a plan's name can't control the terminal" {
