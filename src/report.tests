@@ -1,17 +1,15 @@
-import random
-import ./model
+// How the report is worded. comparison.tests has the tests on generated inputs.
 import ./plan_file
-import ./process
 import ./samples { plans_header, records_of }
 
-fn report_on(records: Records, plans_file: Str? = none, with_backlog: Bool = false) -> Text {
+pub fn report_on(records: Records, plans_file: Str? = none, with_backlog: Bool = false) -> Text {
   today = records.to_chain()
   plans = if plans_file is some(text) { plan_file.read(text, records, today) } else { List<Plan>() }
   write(records, today, plans, with_backlog)
 }
 
 // Returns the report, or the reason that there's none.
-fn report(words: Str) -> Text {
+pub fn report(words: Str) -> Text {
   report_on(records_of(words)) catch problem { problem.message }
 }
 
@@ -216,16 +214,6 @@ test "a queue's name can't control the terminal" {
   expect report_on(records, with_backlog: true).contains("now at \u{fffd}[2J")
 }
 
-// Returns what the model prints for the sample stages.
-fn model_report(words: Str) -> Text {
-  var visits = List<model.Visit>()
-  for ticket, history in samples.histories_of(words) {
-    for stage in history { visits.push(model.Visit { ticket, stage }) }
-  }
-
-  model.report(samples.lettered_model_stages(), visits)
-}
-
 test "a plan's name can't control the terminal" {
   name = "p\u{1b}\t\nq"
   rows = "\"{name}\",a,,,,0\n\"{name}2\",a,,,,0"
@@ -245,267 +233,4 @@ test "an ending's chance is shown to change, however slightly" {
       ends in Z  50.00%  was 50.00%
 
     """)
-}
-
-type Work = a | b | c | d | e
-type Close = unfinished | solved | abandoned
-type Route = List<Work> where 1 <= it.size <= 6
-type Tickets = List<(Route, Close)> where 1 <= it.size <= 10
-
-fn words_of(tickets: Tickets) -> Text {
-  tickets
-    .map(((route, close)) => {
-      ending = match close {
-        :unfinished => ""
-        :solved => "Y"
-        :abandoned => "Z"
-      }
-
-      route.map(stage => stage.name).join("") + ending
-    })
-    .join(" ")
-}
-
-test "the whole report matches the model" (tickets: Tickets) {
-  words = words_of(tickets)
-  expect report(words) == model_report(words)
-}
-
-// Returns the items on the line that begins with `label`, or none of them if there's no such line.
-fn listed_after(text: Str, label: Str) -> List<Text> {
-  rest = text.cut_text("\n{label}: ").1 else return []
-  rest.cut('\n').0.split_text(", ").map(item => "{item}")
-}
-
-// Returns the last word of each ending's row under `heading`, which in a forecast is its exact
-// chance.
-fn endings_under(text: Str, heading: Str) -> Map<Text, Text> {
-  var endings = Map<Text, Text>()
-  rest = text.cut_text("\n{heading}\n").1 else return endings
-  for row in rest.cut_text("\n\n").0.lines() {
-    words = row.words().list()
-    if words is ["ends", "in", name, ..] { endings[name] = words[words.size - 1] }
-  }
-
-  endings
-}
-
-test "just the endings that are forecast at 0% are said to be never reached" (tickets: Tickets) {
-  text = report(words_of(tickets))
-  chances = endings_under(text, "For a new ticket")
-  expect listed_after(text, "Never reached, so forecast at 0%")
-    == chances.keys().filter(ending => chances.get(ending) == "0")
-}
-
-test "loops beside traps match the model" {
-  words = each(
-    "abaY abY acc",
-    "abaY abcc aaY",
-    "abcbcaZ abdede bY",
-    "edcbabcdeY cZ",
-    "aeabcbY ad Z",
-    "babcbY caca",
-  )
-  expect report(words) == model_report(words)
-}
-
-test "traps that lie behind a step back match the model" {
-  // Every ticket starts at c, so one removal, or either of two, may cut off the trap at e.
-  words = [
-    "cZ cbaee",
-    each("", "cbacY"),
-    each("", "cbcdY"),
-    each("", "cacZ"),
-    each("", "cbe"),
-    each("", "cccY"),
-    each("", "cbabZ"),
-  ].join(" ")
-  expect report(words) == model_report(words)
-}
-
-table Cost   | written: Str | thousandths: Int {
-  free       | "0"          | 0
-  free_cents | "0.00"       | 0
-  one        | "1"          | 1000
-  seven      | "7."         | 7000
-  half       | ".5"         | 500
-  eighth     | "0.125"      | 125
-  tiny       | "0.001"      | 1
-  with_cents | "12.50"      | 12_500
-}
-
-data Listed { is_ending: Bool, cost: Cost }
-
-fn model_stages(listed: [Listed]) -> List<model.Stage> {
-  List.filled_by(listed.size, at => model.Stage {
-    name: "s{at}",
-    is_ending: listed[at].is_ending,
-    cost_in_thousandths: listed[at].cost.thousandths,
-  })
-}
-
-fn plan_row(change: model.Change) -> Text {
-  cells = match change.action {
-    :cost(thousandths) => ",,,{(F64(thousandths) / 1000.0)}"
-    :cut(cut) => {
-      instead = if cut.instead is some(to) { "s{to}" } else { "" }
-      "s{cut.next},{F64(cut.eighths) * 12.5}%,{instead},"
-    }
-  }
-
-  "{change.plan},s{change.stage},{cells}\n"
-}
-
-fn read_records(listed: [Listed], visits: [model.Visit]) -> Records {
-  var stages_file = "stage,kind,cost\n"
-  for at, Listed { is_ending, cost } in listed {
-    stages_file += "s{at},{if is_ending { "ending" } else { "work" }},{cost.written}\n"
-  }
-
-  rows = visits.map(visit => "{visit.ticket},s{visit.stage}\n").join("")
-  Records.read("ticket,stage\n{rows}", process.read(stages_file))
-}
-
-fn write_plans(changes: [model.Change]) -> Text? {
-  if changes.is_empty() { return none }
-  plans_header + changes.map(change => plan_row(change)).join("")
-}
-
-// Writes the files, and compares what the program makes of them with the model's report, with
-// and without the backlog.
-fn expect_model_report(listed: [Listed], visits: [model.Visit], changes: [model.Change] = []) {
-  plans_file = write_plans(changes)
-  expected = model.report(model_stages(listed), visits, changes)
-  records = read_records(listed, visits) catch problem {
-    expect problem.message == expected
-    return
-  }
-
-  expect report_on(records, plans_file) == expected
-  expect report_on(records, plans_file, with_backlog: true)
-    == "{expected}\n{model.backlog(model_stages(listed), visits)}"
-}
-
-// Three tickets are open at a time, so their rows are mixed. Each stage has only a few moves, so
-// that traps and separate loops are common.
-fn random_visits(edit rng: random.Rng, listed: [Listed]) -> List<model.Visit> {
-  next_stages = listed.map(_ => List.filled_by(1 + rng.below(4), _ => rng.below(listed.size)))
-  var visits = List<model.Visit>(), open = List<model.Visit?>.filled(3, none)
-  for row in 0..=rng.below(40) {
-    slot = rng.below(3)
-    visit = if open[slot] is some(last) and not listed[last.stage].is_ending and rng.below(8) > 0 {
-      choices = next_stages[last.stage]
-      model.Visit { ticket: last.ticket, stage: choices[rng.below(choices.size)] }
-    } else {
-      model.Visit { ticket: row, stage: rng.below(listed.size) }
-    }
-
-    open[slot] = visit
-    visits.push(visit)
-  }
-
-  visits
-}
-
-test "any stages, with mixed rows, match the model" (seed: u32) {
-  var rng = random.new(seed)
-  for size in 1..=7 {
-    listed = List.filled_by(size, _ => {
-      Listed { is_ending: rng.below(4) == 0, cost: Cost.all[rng.below(Cost.all.size)] }
-    })
-
-    expect_model_report(listed, random_visits(edit rng, listed))
-  }
-}
-
-// Half of the cuts take the whole move, so that plans often make traps and avoid them.
-fn random_plan(edit rng: random.Rng, plan: Str, moves: Map<Int, List<Int>>) -> List<model.Change> {
-  var stages = moves.keys(), changes = List<model.Change>()
-  rng.shuffle(edit stages)
-  for stage in stages.first_items(3) {
-    if rng.below(3) == 0 {
-      cost = Cost.all[rng.below(Cost.all.size)]
-      changes.push(model.Change { plan, stage, action: :cost(cost.thousandths) })
-    }
-
-    observed = moves.get(stage) else panic("it's a key")
-    var targets = List<Int>()
-    for next in observed {
-      if rng.below(2) == 0 { targets.push(next) }
-    }
-
-    for next in targets {
-      is_blank = targets.size < observed.size and rng.below(2) == 0
-      others = stages.filter(other => other != next)
-      if others.is_empty() { continue }
-      instead = if is_blank { none } else { some(others[rng.below(others.size)]) }
-      eighths = if rng.below(2) == 0 { 8 } else { 1 + rng.below(7) }
-      changes.push(model.Change { plan, stage, action: :cut(model.Cut { next, eighths, instead }) })
-    }
-  }
-
-  changes
-}
-
-// Draws stages, histories and four plans, once for each number of stages up to six.
-fn with_random_plans(seed: u32, check: fn([Listed], [model.Visit], [model.Change])) {
-  var rng = random.new(seed)
-  for size in 1..=6 {
-    listed = List.filled_by(size, _ => {
-      Listed { is_ending: rng.below(4) == 0, cost: Cost.all[rng.below(Cost.all.size)] }
-    })
-
-    visits = random_visits(edit rng, listed)
-    moves = model.reported_moves(model_stages(listed), visits)
-    var changes = List<model.Change>()
-    for plan in ["p", "q", "r", "s"] { changes.extend(random_plan(edit rng, plan, moves)) }
-    rng.shuffle(edit changes)
-    check(listed, visits, changes)
-  }
-}
-
-test "any plans, with mixed rows, match the model" (seed: u32) {
-  set_time_limit(120s)
-
-  with_random_plans(seed, (listed, visits, changes) => expect_model_report(listed, visits, changes))
-}
-
-test "no plan is called best without just the endings whose chances it changes" (seed: u32) {
-  set_time_limit(120s)
-
-  with_random_plans(seed, (listed, visits, changes) => {
-    records = read_records(listed, visits) catch problem {
-      expect problem.message == "no ticket has an onward route"
-      return
-    }
-
-    text = report_on(records, write_plans(changes))
-    best = listed_after(text, "Best plan").first() else return
-    before = endings_under(text, "For a new ticket")
-    after = endings_under(text, "For a new ticket, with plan {best}")
-    expect endings_under(text, "Plan {best} changes where new tickets end").keys()
-      == before.keys().filter(ending => after.get(ending) != before.get(ending))
-  })
-}
-
-test "every set of moves among three work stages and an ending matches the model" {
-  set_time_limit(120s)
-
-  // The ending comes first, two stages cost the same, and one is free.
-  listed = [
-    Listed { is_ending: true, cost: :half },
-    Listed { is_ending: false, cost: :one },
-    Listed { is_ending: false, cost: :free },
-    Listed { is_ending: false, cost: :one },
-  ]
-  for moves in 1..4096 {
-    var visits = List<model.Visit>()
-    for ticket in 0..12 {
-      if ((moves >> ticket) & 1) == 0 { continue }
-      visits.push(model.Visit { ticket, stage: 1 + ticket / 4 })
-      visits.push(model.Visit { ticket, stage: ticket % 4 })
-    }
-
-    expect_model_report(listed, visits)
-  }
 }
