@@ -1,22 +1,10 @@
 #!/bin/sh
-# A million tickets over 100 stages, where the answer is known. Each ticket makes one move, and as
-# many go up as down, so this is the gambler's ruin: from stage i, the chance of winning is i/101,
-# and the expected number of visits is i * (101 - i).
+# A million tickets over 100 stages, where the answer is known: from stage i, the chance of winning is
+# i/101, and the expected number of visits is i * (101 - i).
 set -eu
+. "$(dirname "$0")/gamblers_ruin.sh"
 
-awk 'BEGIN {
-  print "stage,kind,cost\ns0,ending,0\ns101,ending,0"
-  for (i = 1; i <= 100; i++) print "s" i ",work,1"
-}' > stages.csv
-
-awk 'BEGIN {
-  print "ticket,stage"
-  for (t = 0; t < 1000000; t++) {
-    i = int(t / 2) % 100 + 1
-    print t ",s" i "\n" t ",s" (t % 2 ? i + 1 : i - 1)
-  }
-}' > tickets.csv
-
+write_gamblers_ruin 100
 "$PROGRAM" stages.csv tickets.csv > report
 
 head -n 1 report | grep -qxF 'Tickets: 1000000 (10000 finished, 990000 unfinished)'

@@ -1,22 +1,10 @@
 #!/bin/sh
-# Twenty plans for a million tickets over ten stages. As in large.sh, this is the gambler's ruin, so a
-# new ticket makes 22 visits today. Plan k cuts every move down, which leaves 5.5 visits, and makes
-# the ending cost k. So it saves 16.5 - k.
+# Twenty plans for a million tickets over ten stages. A new ticket makes 22 visits today. Plan k cuts
+# every move down, which leaves 5.5 visits, and makes the ending cost k. So it saves 16.5 - k.
 set -eu
+. "$(dirname "$0")/gamblers_ruin.sh"
 
-awk 'BEGIN {
-  print "stage,kind,cost\ns0,ending,0\ns11,ending,0"
-  for (i = 1; i <= 10; i++) print "s" i ",work,1"
-}' > stages.csv
-
-awk 'BEGIN {
-  print "ticket,stage"
-  for (t = 0; t < 1000000; t++) {
-    i = int(t / 2) % 10 + 1
-    print t ",s" i "\n" t ",s" (t % 2 ? i + 1 : i - 1)
-  }
-}' > tickets.csv
-
+write_gamblers_ruin 10
 awk 'BEGIN {
   print "plan,stage,next,cut,instead,cost"
   for (k = 20; k >= 1; k--) print "p" k ",s11,,,," k
