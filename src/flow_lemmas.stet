@@ -121,47 +121,6 @@ pub proof fn visits_spread(flow: Flow, moves: [Weights], from: Int, to: Int) {
   no_term_exceeds_the_sum(moves.size, each => flow.along(moves, each, to))
 }
 
-// If no ticket stops in a closed group, then none starts in it or moves into it.
-proof fn nothing_joins(flow: Flow, moves: [Weights], group: [Bool], from: Int, to: Int) {
-  require flow.balances(moves), is_closed(moves, group)
-  require every stage in 0..moves.size {
-    if group[stage] { flow.stopping(moves, stage) == 0 }
-  }
-
-  require 0 <= from < moves.size, 0 <= to < moves.size, group[to]
-  claim flow.starting(to) == 0
-  claim group[from] or flow.along(moves, from, to) == 0
-
-  closed_group_keeps_all(flow, moves, group)
-  sum_bounds(
-    range_list(0, moves.size),
-    stage => only(group, stage, flow.stopping(moves, stage)),
-    0,
-    0,
-  )
-  prove every stage in 0..moves.size { flow.joining(moves, stage, group) >= 0 }
-
-  no_term_exceeds_the_sum(moves.size, stage => flow.joining(moves, stage, group))
-  no_term_exceeds_the_sum(moves.size, each => only(group, each, flow.along(moves, from, each)))
-}
-
-// The same, for one step of a walk: from a visited stage outside the group, or from a start, a
-// ticket only gets to another such stage.
-pub proof fn stays_outside(flow: Flow, moves: [Weights], group: [Bool], from: Int, to: Int) {
-  require flow.balances(moves), is_closed(moves, group)
-  require every stage in 0..moves.size {
-    if group[stage] { flow.stopping(moves, stage) == 0 }
-  }
-
-  require 0 <= from < moves.size, 0 <= to < moves.size
-  require flow.starts[to] > 0
-    or (flow.rate(from) > 0 and not group[from] and moves[from].at(to) > 0)
-  claim flow.rate(to) > 0 and not group[to]
-
-  visits_spread(flow, moves, from, to)
-  if group[to] { nothing_joins(flow, moves, group, from, to) }
-}
-
 // If all tickets start in a closed group, then none stops outside it.
 pub proof fn none_stop_outside(flow: Flow, moves: [Weights], group: [Bool]) {
   require flow.balances(moves), is_closed(moves, group)

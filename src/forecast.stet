@@ -6,9 +6,9 @@ import ./chain { Chain }
 import ./flow {
   Flow, all_tickets_stop, difference, fewer_leave, is_closed, is_cut_off, is_without,
   later_visits_are_never_negative, no_term_exceeds_the_sum, none_stop_outside,
-  positive_rates_circulate, same_stops_same_tickets, settled, settled_stages_balance, stays_outside,
-  surplus, surplus_is_linear, surplus_is_the_starts, surplus_outside, surplus_with_the_move,
-  visits_spread, weighted, weighted_adds_up, weighted_is_linear,
+  positive_rates_circulate, same_stops_same_tickets, settled, settled_stages_balance, surplus,
+  surplus_is_linear, surplus_is_the_starts, surplus_outside, surplus_with_the_move, visits_spread,
+  weighted, weighted_adds_up, weighted_is_linear,
 }
 import ./fraction { Fraction }
 import ./matrix

@@ -30,15 +30,20 @@ pub proof fn no_way_out_has_no_finite_cost(
   claim if solution.forecast(starts) returns expected { expected.cost() is none }
 
   if solution.forecast(starts) returns expected {
-    flow = expected.flow
-    size = solution.chain.size()
-    no_term_exceeds_the_sum(size, stage => solution.trapped_at(flow, stage))
+    chain = solution.chain
+    end = route[route.size - 1]
+    a_route_reaches(chain, starts, route, route.size - 1)
 
-    if solution.trapped(flow, size) == 0 {
-      // With no trap visited, the route could never have entered the group.
-      prove traps_are_unvisited(solution, flow)
-      route_stays_outside(solution, flow, route, group, route.size - 1)
+    // The group leads to an ending or a trap. It can't be left, and has no ending.
+    outcomes.an_outcome_is_in_reach(chain, end)
+    prove every last in 0..chain.size() {
+      if reaches(chain, end, last) { group[last] and reaches(chain, route[0], last) }
+    } by {
+      routes.holds_along(chain, end, last, 0, at => group.get(at) == true)
+      routes.routes_join(chain, route[0], end, last)
     }
+
+    only_a_trap_rules_out_a_finite_cost(solution, expected)
   }
 }
 
@@ -55,24 +60,16 @@ spec fn traps_are_unvisited(solution: Solution, flow: Flow) -> Bool {
   }
 }
 
-proof fn route_stays_outside(
-  solution: Solution,
-  flow: Flow,
-  route: [Size],
-  group: [Bool],
-  step: Int,
-) {
-  require flow.balances(solution.moves), traps_are_unvisited(solution, flow)
-  require is_route(solution.chain, flow.starts, route), has_no_way_out(solution.chain, group)
-  require 0 <= step < route.size
+proof fn a_route_reaches(chain: Chain, starts: [Size], route: [Size], step: Int) {
+  require is_route(chain, starts, route), 0 <= step < route.size
   decreases step
-  claim flow.rate(route[step]) > 0 and not group[route[step]]
+  claim reaches(chain, route[0], route[step])
 
   if step == 0 {
-    stays_outside(flow, solution.moves, group, route[0], route[0])
+    routes.leads_to_itself(chain, route[0], 0)
   } else {
-    route_stays_outside(solution, flow, route, group, step - 1)
-    stays_outside(flow, solution.moves, group, route[step - 1], route[step])
+    a_route_reaches(chain, starts, route, step - 1)
+    routes.a_route_goes_on(chain, route[0], route[step - 1], route[step])
   }
 }
 
