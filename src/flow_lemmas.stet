@@ -2,7 +2,7 @@
 part of flow
 
 // No move leads out of the group, which has a flag for each stage.
-pub spec fn is_closed(moves: [Weights], group: [Bool]) -> Bool {
+spec fn is_closed(moves: [Weights], group: [Bool]) -> Bool {
   is_square(moves, group.size) and every from in 0..group.size {
     every to in 0..group.size {
       if group[from] and moves[from].at(to) > 0 { group[to] }

@@ -4,7 +4,7 @@ part forecast_lemmas, forecast_removal
 import big { Integer }
 import ./chain { Chain }
 import ./flow {
-  Flow, all_tickets_stop, difference, fewer_leave, is_closed, is_cut_off, is_without,
+  Flow, all_tickets_stop, difference, fewer_leave, is_cut_off, is_without,
   later_visits_are_never_negative, no_term_exceeds_the_sum, none_stop_outside,
   positive_rates_circulate, same_stops_same_tickets, settled, settled_stages_balance, surplus,
   surplus_is_linear, surplus_is_the_starts, surplus_outside, surplus_with_the_move, visits_spread,

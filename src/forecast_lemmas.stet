@@ -1,52 +1,6 @@
 // What holds of every forecast: when its cost is finite, and that no other answer would do.
 part of forecast
 
-spec fn has_no_way_out(chain: Chain, group: [Bool]) -> Bool {
-  is_closed(chain.moves, group) and group.size == chain.size() and every stage in 0..group.size {
-    if group[stage] { not chain.is_ending(stage) }
-  }
-}
-
-// A ticket could take this route: it begins at one of `starts`, and makes only observed moves.
-spec fn is_route(chain: Chain, starts: [Size], route: [Size]) -> Bool {
-  starts.size == chain.size()
-    and route.size > 0
-    and route.all(stage => stage < chain.size())
-    and starts[route[0]] > 0
-    and every step in 1..route.size {
-      not chain.is_ending(route[step - 1]) and chain.moves[route[step - 1]].at(route[step]) > 0
-    }
-}
-
-// A ticket that can get into a group of stages with no way out is never given a finite cost.
-pub proof fn no_way_out_has_no_finite_cost(
-  solution: Solution,
-  starts: [Size],
-  route: [Size],
-  group: [Bool],
-) {
-  require is_route(solution.chain, starts, route), starts.sum() > 0
-  require has_no_way_out(solution.chain, group), group[route[route.size - 1]]
-  claim if solution.forecast(starts) returns expected { expected.cost() is none }
-
-  if solution.forecast(starts) returns expected {
-    chain = solution.chain
-    end = route[route.size - 1]
-    a_route_reaches(chain, starts, route, route.size - 1)
-
-    // The group leads to an ending or a trap. It can't be left, and has no ending.
-    outcomes.an_outcome_is_in_reach(chain, end)
-    prove every last in 0..chain.size() {
-      if reaches(chain, end, last) { group[last] and reaches(chain, route[0], last) }
-    } by {
-      routes.holds_along(chain, end, last, 0, at => group.get(at) == true)
-      routes.routes_join(chain, route[0], end, last)
-    }
-
-    only_a_trap_rules_out_a_finite_cost(solution, expected)
-  }
-}
-
 pub proof fn a_trap_chance_is_never_negative(solution: Solution, expected: Forecast) {
   require solution.gives(expected)
   claim expected.trap_chance.numerator.value() >= 0
@@ -60,24 +14,12 @@ spec fn traps_are_unvisited(solution: Solution, flow: Flow) -> Bool {
   }
 }
 
-proof fn a_route_reaches(chain: Chain, starts: [Size], route: [Size], step: Int) {
-  require is_route(chain, starts, route), 0 <= step < route.size
-  decreases step
-  claim reaches(chain, route[0], route[step])
-
-  if step == 0 {
-    routes.leads_to_itself(chain, route[0], 0)
-  } else {
-    a_route_reaches(chain, starts, route, step - 1)
-    routes.a_route_goes_on(chain, route[0], route[step - 1], route[step])
-  }
-}
-
 pub spec fn can_visit(chain: Chain, starts: [Size], stage: Int) -> Bool {
   any start in 0..starts.size { starts[start] > 0 and reaches(chain, start, stage) }
 }
 
-// A ticket is given a finite cost exactly if it can reach no trap.
+// A ticket is given a finite cost exactly if it can reach no trap. That covers any group of stages
+// with no way out, since each stage leads to an ending or a trap (`an_outcome_is_in_reach`).
 pub proof fn only_a_trap_rules_out_a_finite_cost(solution: Solution, expected: Forecast) {
   require solution.gives(expected)
   claim (expected.cost() is none) == any stage in 0..solution.chain.size() {
