@@ -2,7 +2,7 @@
 part appraisal_lemmas
 
 import ./forecast { Forecast, Solution, can_visit }
-import ./fraction { Fraction }
+import ./fraction { Fraction, are_equal }
 import ./outcomes { is_in_trap }
 import ./plan { Plan }
 import ./savings { Best, Saving, Verdict }

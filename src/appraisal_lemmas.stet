@@ -27,10 +27,6 @@ spec fn ending_chance(solution: Solution, expected: Forecast, stage: Int) -> Fra
   if ending == stage { expected.chances.get(at) } else { none }
 }
 
-spec fn are_equal(one: Fraction, other: Fraction) -> Bool {
-  one.is_at_most(other) and other.is_at_most(one)
-}
-
 // Each shift has one ending's two chances, which differ. They're in the stages' order, and an
 // ending that has no shift keeps exactly its chance.
 spec fn are_the_shifts(

@@ -24,6 +24,10 @@ pub spec fn Fraction.is_at_most(self, other: Fraction) -> Bool {
   @numerator.value() * other.denominator.value() <= other.numerator.value() * @denominator.value()
 }
 
+pub spec fn are_equal(one: Fraction, other: Fraction) -> Bool {
+  one.is_at_most(other) and other.is_at_most(one)
+}
+
 // Returns -1, 0 or 1, as this fraction is less than, equal to or greater than `other`.
 pub fn Fraction.compare(self, other: Fraction) -> Int {
   claim (result <= 0) == @is_at_most(other) and (result >= 0) == other.is_at_most(self)

@@ -4,9 +4,8 @@ part onward_lemmas
 
 import ./chain { Chain, makes_move, times_moved, was_seen }
 import ./histories { History }
-import ./outcomes { count_reached }
 import ./process { Process }
-import ./routes { reaches }
+import ./routes { count_reached, reaches }
 
 pub spec fn is_on_a_loop(chain: Chain, stage: Int) -> Bool {
   any next in 0..chain.size() { chain.has_move(stage, next) and reaches(chain, next, stage) }

@@ -65,7 +65,7 @@ proof fn going_on_finds_a_route(chain: Chain, flags: [Bool], stage: Int) {
       routes.leads_through(chain, stage, next, last, 0)
     }
 
-    outcomes.fewer_are_reached(chain, stage, next, chain.size())
+    routes.fewer_are_reached(chain, stage, next, chain.size())
     going_on_finds_a_route(chain, flags, next)
   }
 }

@@ -2,7 +2,9 @@
 part outcomes_lemmas
 
 import ./chain { Chain }
-import ./routes { holds_along, leads_through, leads_to_itself, reaches, routes_join, share_a_loop }
+import ./routes {
+  count_reached, holds_along, leads_through, leads_to_itself, reaches, routes_join, share_a_loop,
+}
 
 // A trap is a group of work stages that all lead to each other and to nowhere else. It's known by
 // its first stage. In the records it's always a loop, but removing a move can leave a stage with no

@@ -48,26 +48,9 @@ pub proof fn an_outcome_is_in_reach(chain: Chain, stage: Int) {
       routes_join(chain, stage, next, last)
     }
 
-    fewer_are_reached(chain, stage, next, chain.size())
+    routes.fewer_are_reached(chain, stage, next, chain.size())
     an_outcome_is_in_reach(chain, next)
   }
-}
-
-pub spec fn count_reached(chain: Chain, from: Int, count: Int) -> Int {
-  range_list(0, count).count(to => reaches(chain, from, to))
-}
-
-pub proof fn fewer_are_reached(chain: Chain, stage: Int, next: Int, count: Int) {
-  require stage >= 0, count >= 0, reaches(chain, stage, stage), not reaches(chain, next, stage)
-  require every last in 0..count {
-    if reaches(chain, next, last) { reaches(chain, stage, last) }
-  }
-
-  decreases count
-  claim count_reached(chain, next, count) + (if stage < count { 1 } else { 0 })
-    <= count_reached(chain, stage, count)
-
-  if count > 0 { fewer_are_reached(chain, stage, next, count - 1) }
 }
 
 // Take two chains that differ only in the moves out of one stage. If that stage is in no trap of

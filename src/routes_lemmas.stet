@@ -89,6 +89,25 @@ pub proof fn a_route_goes_on(chain: Chain, from: Int, via: Int, to: Int) {
   routes_join(chain, from, via, to)
 }
 
+// Counts the stages, among the first `count`, that a ticket can get to.
+pub spec fn count_reached(chain: Chain, from: Int, count: Int) -> Int {
+  range_list(0, count).count(to => reaches(chain, from, to))
+}
+
+// A move with no way back leaves fewer stages in reach, which lets a proof recurse along it.
+pub proof fn fewer_are_reached(chain: Chain, stage: Int, next: Int, count: Int) {
+  require stage >= 0, count >= 0, reaches(chain, stage, stage), not reaches(chain, next, stage)
+  require every last in 0..count {
+    if reaches(chain, next, last) { reaches(chain, stage, last) }
+  }
+
+  decreases count
+  claim count_reached(chain, next, count) + (if stage < count { 1 } else { 0 })
+    <= count_reached(chain, stage, count)
+
+  if count > 0 { fewer_are_reached(chain, stage, next, count - 1) }
+}
+
 pub proof fn an_ending_is_never_left(chain: Chain, stage: Size, to: Int) {
   require stage < chain.size()
   claim if chain.is_ending(stage) and reaches(chain, stage, to) { to == stage }
