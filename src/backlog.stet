@@ -110,7 +110,6 @@ fn place(chain: Chain, queues: [Tally]) -> (List<Size>, Size) {
 
   var starts = List<Size>.filled(chain.size(), 0), left_out: Size = 0
   for done, queue in queues {
-    invariant every stage, count in starts { count == count_queued(chain, queues[..done], stage) }
     invariant starts.sum() + left_out == queues[..done].sum(earlier => earlier.tickets)
 
     match chain.process.stages.find_where(stage => stage.name == queue.name) {

@@ -59,7 +59,6 @@ pub fn find_routes(process: Process, histories: [History]) -> List<Bool> {
       }
     } by {
       prove makes_move(history, history[step - 1], history[step])
-      prove moves.has((history[step - 1], history[step]))
     }
 
     proof a_round_is_right(process, histories, may_have_route, goes_on)

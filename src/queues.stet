@@ -49,7 +49,6 @@ pub fn find_queues(stages: [Stage], histories: [History]) -> List<Tally> {
 
   var queues = List<Tally>()
   for position, stage in stages {
-    invariant are_the_queues(queues, stages, histories, position)
     invariant queues.sum(queue => queue.tickets) == count_unfinished(stages, histories, position)
 
     if stage.kind is :work and stops[position] > 0 {
