@@ -48,8 +48,7 @@ These are the ones that neither SPEC.md nor README.md gives.
 - A removal or a plan that traps fewer tickets, but still some, gets no credit for that.
 - Of removals that tie, the first in the stages' order is advised, and of plans, the first in the file.
   The others are named.
-- Under a plan, new tickets start where they do today. A cut takes nothing of what another cut adds to
-  the same move.
+- A plan's cut takes nothing of what another of its cuts adds to the same move.
 
 ### Printing
 - The `Tickets:` line counts every ticket, even one that starts at a stage that's left out.
